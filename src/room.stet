@@ -1,0 +1,69 @@
+// The room's solid parts, and the test that keeps stems out of them.
+//
+// Positions are whole tenths of a pixel, with y pointing down, so the test is exact and the picture
+// can show the very numbers that were tested.
+import vectors { Vec2, vec2 }
+
+pub const units_per_pixel = 10
+
+// How far the middle of a stem stays from every wall. No stem is more than twice this thick.
+pub const clearance = 5 * units_per_pixel
+
+// A position or a direction in pixels, for the work that doesn't have to be exact.
+pub type Vec = Vec2<F64>
+
+pub data Point { x: Int, y: Int }
+pub data Rect { left: Int, top: Int, right: Int, bottom: Int }
+pub data Room { bounds: Rect, walls: List<Rect> }
+
+pub fn to_pixels(units: Int) -> F64 { F64(units) / F64(units_per_pixel) }
+
+fn to_units(pixels: F64) -> Int {
+  (pixels * F64(units_per_pixel)).round().to_int() else panic("a position is finite")
+}
+
+pub fn Point.nearest(position: Vec) -> Point {
+  Point { x: to_units(position.x), y: to_units(position.y) }
+}
+
+pub fn Point.pixels(self) -> Vec { vec2(to_pixels(@x), to_pixels(@y)) }
+
+pub fn Rect.of_pixels(x: Int, y: Int, width: Int, height: Int) -> Rect {
+  Rect {
+    left: x * units_per_pixel,
+    top: y * units_per_pixel,
+    right: (x + width) * units_per_pixel,
+    bottom: (y + height) * units_per_pixel,
+  }
+}
+
+// The smallest rectangle that holds both points.
+pub fn Rect.around(a: Point, b: Point) -> Rect {
+  Rect { left: min(a.x, b.x), top: min(a.y, b.y), right: max(a.x, b.x), bottom: max(a.y, b.y) }
+}
+
+pub fn Rect.padded(self, margin: Int) -> Rect {
+  Rect {
+    left: @left - margin,
+    top: @top - margin,
+    right: @right + margin,
+    bottom: @bottom + margin,
+  }
+}
+
+// Rectangles that only share an edge don't overlap.
+pub fn Rect.overlaps(self, other: Rect) -> Bool {
+  @left < other.right and other.left < @right and @top < other.bottom and other.top < @bottom
+}
+
+pub fn Rect.holds(self, inner: Rect) -> Bool {
+  @left <= inner.left and inner.right <= @right and @top <= inner.top and inner.bottom <= @bottom
+}
+
+// Whether a stem may be anywhere in `area`.
+pub fn Room.is_clear(self, area: Rect) -> Bool {
+  padded = area.padded(clearance)
+  @bounds.holds(padded) and not @walls.any(wall => wall.overlaps(padded))
+}
+
+pub fn Room.is_clear_at(self, point: Point) -> Bool { @is_clear(Rect.around(point, point)) }
