@@ -1,0 +1,135 @@
+// Where each segment of stem is, and where it has been. This is the only code that places or moves
+// a stem, and it refuses any move that would touch a wall on the way.
+import ./room { Point, Rect, Room, clearance }
+import ./tree { Id, Tick }
+
+pub data Pose { from: Point, to: Point }
+
+// A segment reaches `pose` at `tick`, in a straight glide from where it was one tick earlier.
+pub data Keyframe { tick: Tick, pose: Pose }
+
+// Each segment has a track, with a keyframe for each of its moves. Its first pose has no length.
+pub type Stems { pub readonly room: Room, pub readonly tracks: List<List<Keyframe>> }
+  // No segment ever touches a wall or leaves the room.
+  claim every track in @tracks { is_safe_track(@room, track) }
+
+spec fn is_safe_track(room: Room, track: [Keyframe]) -> Bool {
+  track.size >= 2 and every k in 1..track.size { is_safe(room, track[k - 1].pose, track[k].pose) }
+}
+
+// Whether a whole glide stays inside the room, and on one side of each wall, with the clearance to
+// spare.
+pub spec fn is_safe(room: Room, before: Pose, after: Pose) -> Bool {
+  left = min(min(before.from.x, before.to.x), min(after.from.x, after.to.x)) - clearance
+  right = max(max(before.from.x, before.to.x), max(after.from.x, after.to.x)) + clearance
+  top = min(min(before.from.y, before.to.y), min(after.from.y, after.to.y)) - clearance
+  bottom = max(max(before.from.y, before.to.y), max(after.from.y, after.to.y)) + clearance
+
+  room.bounds.left <= left
+    and right <= room.bounds.right
+    and room.bounds.top <= top
+    and bottom <= room.bounds.bottom
+    and every wall in room.walls {
+      right <= wall.left or wall.right <= left or bottom <= wall.top or wall.bottom <= top
+    }
+}
+
+// A coordinate that's `along` thousandths of the way up a segment, `moment` thousandths of the way
+// through a glide. The result is in millionths of a unit.
+spec fn blend(from0: Int, to0: Int, from1: Int, to1: Int, along: Int, moment: Int) -> Int {
+  claim if 0 <= along <= 1000 and 0 <= moment <= 1000 {
+    min(min(from0, to0), min(from1, to1)) * 1_000_000
+      <= result
+      <= max(max(from0, to0), max(from1, to1)) * 1_000_000
+  }
+
+  mix(mix(from0, to0, along), mix(from1, to1, along), moment)
+}
+
+spec fn mix(a: Int, b: Int, thousandths: Int) -> Int {
+  claim if 0 <= thousandths <= 1000 { min(a, b) * 1000 <= result <= max(a, b) * 1000 }
+
+  a * (1000 - thousandths) + b * thousandths
+}
+
+// What `is_safe` is for: no part of a stem is inside a wall at any moment between two frames.
+pub proof fn never_in_a_wall(room: Room, before: Pose, after: Pose, along: Int, moment: Int) {
+  require is_safe(room, before, after), 0 <= along <= 1000, 0 <= moment <= 1000
+
+  spec x = blend(before.from.x, before.to.x, after.from.x, after.to.x, along, moment)
+  spec y = blend(before.from.y, before.to.y, after.from.y, after.to.y, along, moment)
+  claim every wall in room.walls {
+    not (wall.left * 1_000_000 <= x <= wall.right * 1_000_000
+      and wall.top * 1_000_000 <= y <= wall.bottom * 1_000_000)
+  }
+}
+
+fn can_glide(room: Room, before: Pose, after: Pose) -> Bool {
+  claim result == is_safe(room, before, after)
+
+  room.is_clear(Rect.around(before.from, before.to).joined(Rect.around(after.from, after.to)))
+}
+
+// The first keyframes of a segment that starts as a dot at `start`.
+fn new_track(start: Point, pose: Pose, now: Tick) -> List<Keyframe> {
+  [Keyframe { tick: now - 1, pose: Pose { from: start, to: start } }, Keyframe { tick: now, pose }]
+}
+
+// Starts with just the seed.
+pub fn Stems.new(take room: Room, root: Point) -> Stems {
+  require room.is_clear_at(root)
+
+  Stems { room, tracks: [new_track(root, Pose { from: root, to: root }, 0)] }
+}
+
+pub fn Stems.pose(self, id: Id) -> Pose { @tracks[id][@tracks[id].size - 1].pose }
+
+pub fn Stems.end(self, id: Id) -> Point { @pose(id).to }
+
+pub fn Stems.pose_at(self, id: Id, tick: Tick) -> Pose {
+  track = @tracks[id]
+  (track.last_where(frame => frame.tick <= tick) else track[0]).pose
+}
+
+// Grows the next segment from the end of `parent` to `to`. Returns false if a wall is in the way.
+pub fn Stems.extend(edit self, parent: Id, to: Point, now: Tick) -> Bool {
+  claim @room == old @room
+  claim @tracks.size == old @tracks.size + if result { 1 } else { 0 }
+
+  // The parent may have moved during this tick, and the new segment is carried along with it.
+  track = new_track(@pose_at(parent, now - 1).to, Pose { from: @end(parent), to }, now)
+  if not can_glide(@room, track[0].pose, track[1].pose) { return false }
+  @tracks.push(track)
+  true
+}
+
+// Moves the far ends of a chain of segments, each of which grows from the one before it. If any of
+// them would touch a wall, none moves, and this returns false. A segment moves at most once a tick.
+pub fn Stems.bend(edit self, chain: [Id], ends: [Point], now: Tick) -> Bool {
+  require chain.size == ends.size
+  require every i in 0..chain.size {
+    every j in 0..i { chain[j] < chain[i] }
+  }
+
+  claim @room == old @room and @tracks.size == old @tracks.size
+  claim if not result { identical(self, old self) }
+
+  poses = List.filled_by(chain.size, i => {
+    Pose { from: if i == 0 { @pose(chain[0]).from } else { ends[i - 1] }, to: ends[i] }
+  })
+
+  for i, id in chain {
+    if not can_glide(@room, @pose(id), poses[i]) { return false }
+  }
+
+  for i, id in chain {
+    invariant @room == old @room and @tracks.size == old @tracks.size
+    invariant every j in i..chain.size { @tracks[chain[j]] == (old @tracks)[chain[j]] }
+    invariant every each in @tracks { is_safe_track(@room, each) }
+
+    edit track = @tracks[id]
+    if track[track.size - 1].pose != poses[i] { track.push(Keyframe { tick: now, pose: poses[i] }) }
+  }
+
+  true
+}
