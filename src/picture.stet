@@ -1,0 +1,22 @@
+// Puts the picture's layers together as one SVG. Only numbers from the scene go into it, so there's
+// nothing to escape.
+import ./backdrop { frame_width }
+import ./room { units_per_pixel }
+import ./scene { Scene }
+
+pub fn draw(scene: Scene) -> Text {
+  view = scene.room.bounds.padded(frame_width)
+  width = view.right - view.left
+  height = view.bottom - view.top
+
+  var svg =
+    "<svg xmlns='http://www.w3.org/2000/svg' viewBox='{view.left} {view.top} {width} {height}'"
+  svg.add(" width='{width / units_per_pixel}' height='{height / units_per_pixel}'>\n")
+  svg.add("<title>A vine finds the light</title>\n")
+  svg.add("<defs>\n{backdrop.definitions()}</defs>\n")
+  svg.add(backdrop.far_wall(scene))
+  svg.add(backdrop.openings(scene))
+  svg.add(backdrop.poles(scene))
+  svg.add(backdrop.walls(scene))
+  svg + "</svg>\n"
+}
