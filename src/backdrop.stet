@@ -1,5 +1,6 @@
 // Draws the parts of the picture that never move. All lengths are in tenths of a pixel.
-import ./room { Point, Rect }
+import ./light { Light, beam_length, cell_size, crossing }
+import ./room { Point, Rect, Room }
 import ./scene { Opening, Pole, Scene }
 
 // The masonry that's drawn around the room.
@@ -48,6 +49,54 @@ fn rect(area: Rect, attributes: Str) -> Text {
 pub fn far_wall(scene: Scene) -> Text {
   rect(scene.room.bounds.padded(frame_width), "fill='url(#stone)'")
     + rect(scene.room.bounds, "fill='url(#far)' stroke='#08090c' stroke-width='30'")
+}
+
+// The glow is a stack of faint veils, each over the cells that are brighter than its level.
+pub fn glow(light: Light) -> Text {
+  veils = 18
+  var svg = "<g transform='scale({cell_size})' fill='#ffd98a' fill-opacity='.03'>\n"
+  for veil in 1..=veils {
+    level = (F64(veil) / F64(veils + 1)).sqrt()
+    var path = ""
+    for row in 0..light.rows {
+      var start = 0
+      for column in 0..=light.columns {
+        if light.glow(column, row) >= level { continue }
+        if column > start { path.add("M{start} {row}H{column}v1H{start}") }
+        start = column + 1
+      }
+    }
+
+    if not path.is_empty() { svg.add("<path d='{path}'/>\n") }
+  }
+
+  svg + "</g>\n"
+}
+
+pub fn sunbeams(scene: Scene) -> Text {
+  scene.openings.map(opening => sunbeam(opening, scene.room)).join("")
+}
+
+// The beam's outline joins the ends of rays that are a pixel apart, each cut off by the first wall.
+fn sunbeam(opening: Opening, room: Room) -> Text {
+  corner = Point { x: opening.area.left, y: opening.area.top }.pixels()
+  size = Point { x: opening.area.right, y: opening.area.bottom }.pixels() - corner
+  radius = (size.length() / 2.0).ceil()
+  rays = (2.0 * radius).to_int() else panic("an opening is finite")
+
+  var starts = List<Point>(), ends = List<Point>()
+  for ray in 0..rays {
+    across = opening.sun.perpendicular() * (F64(ray) + 0.5 - radius)
+    origin = corner + size / 2.0 + across - opening.sun * radius
+    (entry, exit) = crossing(opening.area, origin, opening.sun) else continue
+    start = origin + opening.sun * ((entry + exit) / 2.0)
+    starts.push(Point.nearest(start))
+    ends.push(Point.nearest(start + opening.sun * beam_length(room, start, opening.sun)))
+  }
+
+  outline = (starts + ends.reversed()).map(point => "{point.x} {point.y}").join(" ")
+  opacity = (0.2 * opening.brightness.sqrt()).to_fixed(2)
+  "<path d='M{outline}Z' fill='#fff0b8' fill-opacity='{opacity}'/>\n"
 }
 
 pub fn walls(scene: Scene) -> Text {

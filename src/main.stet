@@ -4,6 +4,7 @@
 import cli
 import io
 import system
+import ./light { Light }
 import ./picture
 import ./scene
 
@@ -31,7 +32,7 @@ fn read_scene(options: Options) -> List<u8> {
 fn run(options: Options) {
   source = read_scene(options) catch io.Error(e) { fail Failure.read_failed("{e}") }
   setting = scene.parse(source) catch e { fail Failure.bad_scene(e.message) }
-  svg = picture.draw(setting)
+  svg = picture.draw(setting, Light(setting.room, setting.openings))
   io.save_or_print(options.out?.path(), add => add(svg)) catch e {
     fail Failure.write_failed("{e}")
   }

@@ -1,10 +1,11 @@
 // Puts the picture's layers together as one SVG. Only numbers from the scene go into it, so there's
 // nothing to escape.
 import ./backdrop { frame_width }
+import ./light { Light }
 import ./room { units_per_pixel }
 import ./scene { Scene }
 
-pub fn draw(scene: Scene) -> Text {
+pub fn draw(scene: Scene, light: Light) -> Text {
   view = scene.room.bounds.padded(frame_width)
   width = view.right - view.left
   height = view.bottom - view.top
@@ -15,6 +16,8 @@ pub fn draw(scene: Scene) -> Text {
   svg.add("<title>A vine finds the light</title>\n")
   svg.add("<defs>\n{backdrop.definitions()}</defs>\n")
   svg.add(backdrop.far_wall(scene))
+  svg.add(backdrop.glow(light))
+  svg.add(backdrop.sunbeams(scene))
   svg.add(backdrop.openings(scene))
   svg.add(backdrop.poles(scene))
   svg.add(backdrop.walls(scene))

@@ -1,0 +1,37 @@
+fn at(x: Int, y: Int) -> Point { Point { x: x * 10, y: y * 10 } }
+
+// A room of 400 by 300 with a skylight at the top left, above a thin shelf of this width.
+fn lit(shelf_width: Int, brightness: F64 = 1.0) -> Light {
+  room = Room {
+    bounds: Rect.of_pixels(0, 0, 400, 300),
+    walls: [Rect.of_pixels(0, 152, shelf_width, 1)],
+  }
+
+  Light(room, [Opening { area: Rect.of_pixels(40, 0, 40, 10), sun: vec2(0.0, 1.0), brightness }])
+}
+
+test "the glow falls to half at 250 pixels, straight or on a slant" {
+  light = lit(1)
+  expect light.at(at(327, 5)).is_near(0.5, 0.01)
+  expect light.at(at(77 + 200, 7 + 150)).is_near(0.5, 0.01)
+}
+
+test "a wall stops the sunbeam, and the glow has to go around it" {
+  light = lit(300)
+  expect light.at(at(60, 140)) > 1.2
+  expect 0.25 < light.at(at(60, 170)) < 0.35
+  expect light.source_direction(at(60, 170)).x > 0.95
+  expect light.source_direction(at(60, 140)).y < -0.95
+}
+
+test "no light gets through even the thinnest wall" (x: u8, y: u8) {
+  light = lit(400)
+  point = at(5 + Int(x), 158 + Int(y) / 2)
+  expect light.at(point) == 0.0 and light.source_direction(point) == vec2(0.0, -1.0)
+}
+
+test "a brighter opening gives more light everywhere" {
+  for point in [at(60, 5), at(200, 100), at(20, 290)] {
+    expect lit(300, 0.2).at(point) < lit(300).at(point) < lit(300, 10.0).at(point)
+  }
+}
