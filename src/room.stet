@@ -69,6 +69,8 @@ pub fn Rect.holds(self, inner: Rect) -> Bool {
   @left <= inner.left and inner.right <= @right and @top <= inner.top and inner.bottom <= @bottom
 }
 
+pub fn Rect.has(self, point: Point) -> Bool { @holds(Rect.around(point, point)) }
+
 // Whether a stem may be anywhere in `area`.
 pub fn Room.is_clear(self, area: Rect) -> Bool {
   padded = area.padded(clearance)

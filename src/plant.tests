@@ -1,0 +1,27 @@
+import ./scene
+
+// A room of 300 by 200 pixels with these other fields.
+fn room_with(fields: Str) -> Scene { scene.parse(`{"width": 300, "height": 200, ` + fields + "}") }
+
+fn grown(setting: Scene) -> Plant { grow(setting, Light(setting.room, setting.openings)) }
+
+fn Plant.ids(self) -> List<Id> { List.filled_by(@tree.size(), id => id) }
+
+fn Plant.reaches_an_opening(self, setting: Scene) -> Bool {
+  @ids().any(id => setting.openings.any(opening => opening.area.has(@stems.end(id))))
+}
+
+test "in the dark, a vine spends its seed's reserve and no more" {
+  plant = grown(room_with(`"root": [150, 200], "days": 30`))
+  expect plant.tree.received == seed_reserve and plant.tree.size() - 1 <= 70
+  expect plant.tree.size() > 30
+}
+
+test "a vine finds its way around a shelf to the light" {
+  setting = room_with(
+    `"root": [250, 200], "days": 30, `
+      + `"walls": [{"x": 220, "y": 150, "width": 80, "height": 10}], `
+      + `"openings": [{"x": 260, "y": 100, "width": 40, "height": 50}]`
+  )
+  expect grown(Scene { ..setting, seed: each(1..=5) }).reaches_an_opening(setting)
+}
