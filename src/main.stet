@@ -1,4 +1,4 @@
-// vine SCENE [--out FILE]
+// vine SCENE [--out FILE] [--speed DAYS]
 //
 // Reads a room from a JSON file, grows a vine in it, and writes the time-lapse as an animated SVG.
 import cli
@@ -6,15 +6,21 @@ import io
 import system
 import ./light { Light }
 import ./picture
+import ./plant
 import ./scene
+
+type Speed = F64 where 0.01 <= it <= 1000.0, "must be from 0.01 to 1000"
 
 // Grows a climbing plant through a room, and draws it as an animated SVG.
 data Options {
   scene: cli.FileOrDash,  // the room, as JSON, or - for standard input
   out: cli.File?,         // save the picture here, instead of printing it
+  speed: Speed = 3,       // days of growth in each second of the animation
 }
 
-Options is cli.Cli { scene as "SCENE", out as "-o --out FILE" }
+Options is cli.Cli {
+  scene as "SCENE", out as "-o --out FILE", speed as "--speed DAYS"
+}
 
 // The ways that a run can fail. Each one holds the message for the user.
 type Failure = bad_scene(Text) | read_failed(Text) | write_failed(Text)
@@ -32,7 +38,9 @@ fn read_scene(options: Options) -> List<u8> {
 fn run(options: Options) {
   source = read_scene(options) catch io.Error(e) { fail Failure.read_failed("{e}") }
   setting = scene.parse(source) catch e { fail Failure.bad_scene(e.message) }
-  svg = picture.draw(setting, Light(setting.room, setting.openings))
+  light = Light(setting.room, setting.openings)
+  vine = plant.grow(setting, light)
+  svg = picture.draw(setting, light, vine, options.speed)
   io.save_or_print(options.out?.path(), add => add(svg)) catch e {
     fail Failure.write_failed("{e}")
   }

@@ -40,3 +40,11 @@ test "the picture never overwrites the scene" with scenarios {
     expect read_file("cell.json") == cell
   })
 }
+
+test "--speed sets how long the loop takes" with scenarios {
+  with_tool(() => {
+    // Six days of growth, and a rest as long as ten more.
+    expect run_command("cell.json --speed 2").stdout.contains("attributeName='d' dur='8.000s'")
+    expect run_command("cell.json --speed {each("0", "nan", "1e9")}").exit_code == 2
+  })
+}

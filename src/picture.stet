@@ -3,9 +3,17 @@
 import ./backdrop { frame_width }
 import ./light { Light }
 import ./room { units_per_pixel }
+import ./plant { Plant, ticks_per_day }
 import ./scene { Scene }
+import ./stem_art
+import ./timeline { Timeline }
 
-pub fn draw(scene: Scene, light: Light) -> Text {
+pub fn draw(scene: Scene, light: Light, plant: Plant, days_per_second: F64) -> Text {
+  timeline = Timeline {
+    last_tick: plant.now,
+    ticks_per_second: days_per_second * F64(ticks_per_day),
+  }
+
   view = scene.room.bounds.padded(frame_width)
   width = view.right - view.left
   height = view.bottom - view.top
@@ -21,5 +29,6 @@ pub fn draw(scene: Scene, light: Light) -> Text {
   svg.add(backdrop.openings(scene))
   svg.add(backdrop.poles(scene))
   svg.add(backdrop.walls(scene))
+  svg.add(stem_art.draw(plant, timeline))
   svg + "</svg>\n"
 }

@@ -91,6 +91,20 @@ pub fn Stems.pose_at(self, id: Id, tick: Tick) -> Pose {
   (track.last_where(frame => frame.tick <= tick) else track[0]).pose
 }
 
+pub fn Stems.born(self, id: Id) -> Tick { @tracks[id][1].tick }
+
+// The ticks, in order, at which any of these segments starts or ends a glide.
+pub fn Stems.moving_ticks(self, ids: [Id]) -> List<Tick> {
+  var ticks = List<Tick>()
+  for id in ids {
+    for frame in @tracks[id][1..] { ticks.extend([frame.tick - 1, frame.tick]) }
+  }
+
+  ticks.sort()
+  ticks.dedup()
+  ticks
+}
+
 // Grows the next segment from the end of `parent` to `to`. Returns false if a wall is in the way.
 pub fn Stems.extend(edit self, parent: Id, to: Point, now: Tick) -> Bool {
   claim @room == old @room

@@ -1,0 +1,112 @@
+// Draws the stems as they lengthen, thicken and darken. All lengths are in tenths of a pixel.
+import ./plant { Plant, ticks_per_day }
+import ./room { clearance }
+import ./timeline { Key, Timeline, last }
+import ./tree { Id, Tick }
+
+// A stem's color at each age, in days.
+const colors_by_age = [
+  (0, "#b4e86a"),
+  (3, "#8fd055"),
+  (8, "#63ad41"),
+  (25, "#579639"),
+  (45, "#5d8235"),
+]
+
+// A few segments in a row that look alike, and so are drawn as one path.
+data Piece { ids: List<Id>, widths: List<Key> = [] }
+
+pub fn draw(plant: Plant, timeline: Timeline) -> Text {
+  var pieces = split_into_pieces(plant)
+  thicken(edit pieces, plant)
+
+  var svg = "<g fill='none' stroke-linecap='round' stroke-linejoin='round'>\n"
+  for piece in pieces { svg.add(draw_piece(piece, plant, timeline)) }
+  svg + "</g>\n"
+}
+
+fn split_into_pieces(plant: Plant) -> List<Piece> {
+  var pieces = List<Piece>(), piece_ending_at = Map<Id, Int>()
+  for id in 1..plant.tree.size() {
+    parent = plant.tree.parents[id]
+    if plant.tree.buds[parent] is :absent and piece_ending_at.swap_remove(parent) is some(index) {
+      pieces[index].ids.push(id)
+      piece_ending_at[id] = index
+    } else {
+      piece_ending_at[id] = pieces.size
+      pieces.push(Piece { ids: [id] })
+    }
+  }
+
+  pieces
+}
+
+// A stem's width in the picture, by how many segments it has ever carried. It's capped so that it
+// fits in the space that's kept clear of walls.
+fn width(carried: Int) -> Int {
+  claim 0 < result <= 2 * clearance
+
+  (8.0 + 7.5 * F64(carried).pow(0.36)).to_int_clamped(1, 2 * clearance)
+}
+
+// Gives each piece its widths over time. A piece has no width until its first segment grows.
+fn thicken(edit pieces: [Piece], plant: Plant) {
+  for edit piece in pieces {
+    born = plant.stems.born(piece.ids[0])
+    piece.widths = [(born - 1, "0"), (born, "{width(1)}")]
+  }
+
+  samples = 24
+  for sample in 1..=samples {
+    tick = plant.now * sample / samples
+    var carried = List.filled(plant.tree.size(), 0)
+    for id in reverse 1..plant.tree.size() {
+      if plant.stems.born(id) > tick { continue }
+      carried[id] += 1
+      carried[plant.tree.parents[id]] += carried[id]
+    }
+
+    for edit piece in pieces {
+      if tick > piece.widths[piece.widths.size - 1].0 {
+        piece.widths.push((tick, "{width(carried[piece.ids[0]])}"))
+      }
+    }
+  }
+}
+
+// The attributes give the last day's look, for a viewer that doesn't play animations.
+fn draw_piece(piece: Piece, plant: Plant, timeline: Timeline) -> Text {
+  outlines =
+    plant.stems.moving_ticks(piece.ids).map(tick => (tick, outline(piece.ids, plant, tick)))
+  born = plant.stems.born(piece.ids[0])
+  colors = colors_until(plant.now, born)
+  "<path d='{last(outlines)}' stroke='{last(colors)}' stroke-width='{last(piece.widths)}'>"
+    + timeline.animate("d", outlines)
+    + timeline.animate("stroke", colors)
+    + timeline.animate("stroke-width", piece.widths)
+    + "</path>\n"
+}
+
+fn colors_until(last_tick: Tick, born: Tick) -> List<Key> {
+  var keys = List<Key>()
+  for (days, color) in colors_by_age {
+    tick = born + days * ticks_per_day
+    if tick <= last_tick { keys.push((tick, color)) }
+  }
+
+  keys
+}
+
+// The path at one tick. Segments that have yet to grow are dots at its end, since every frame of a
+// path needs the same number of points.
+fn outline(ids: [Id], plant: Plant, tick: Tick) -> Text {
+  var at = plant.stems.pose_at(ids[0], tick).from
+  var path = "M{at.x} {at.y}l"
+  for i, id in ids {
+    to = if plant.stems.born(id) <= tick { plant.stems.pose_at(id, tick).to } else { at }
+    path.add("{if i > 0 { " " } else { "" }}{to.x - at.x} {to.y - at.y}")
+    at = to
+  }
+
+  path
+}

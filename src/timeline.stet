@@ -1,0 +1,46 @@
+// Turns values that change from tick to tick into SVG animations, which all loop together.
+import ./tree { Tick }
+
+// After the last tick of growth, the picture holds still for `rest_ticks`, and then starts again.
+pub data Timeline { last_tick: Tick, ticks_per_second: F64 }
+
+const rest_ticks = 60
+
+// A value glides in a straight line from each key to the next.
+pub type Key = (Tick, Text)
+
+pub fn last(keys: [Key]) -> Str { keys[keys.size - 1].1 }
+
+pub fn Timeline.end(self) -> Tick { @last_tick + rest_ticks }
+
+pub fn Timeline.animate(self, attribute: Str, keys: [Key]) -> Text {
+  @element("animate attributeName='{attribute}'", keys)
+}
+
+// The keys have to be in order. The first value holds from the start, and the last to the end.
+fn Timeline.element(self, opening: Str, keys: [Key]) -> Text {
+  require not keys.is_empty()
+
+  var whole: List<Key> = [(0, keys[0].1)]
+  whole.extend(keys.filter(((tick, _)) => 0 < tick < @end()))
+  whole.push((@end(), last(keys)))
+
+  // A key is only worth writing where the value starts or stops changing.
+  var times = List<Text>(), values = List<Str>()
+  for i, (tick, value) in whole {
+    if 0 < i < whole.size - 1 and whole[i - 1].1 == value and whole[i + 1].1 == value { continue }
+    times.push(@fraction(tick))
+    values.push(value)
+  }
+
+  if values.all(value => value == values[0]) { return "" }
+  seconds = (F64(@end()) / @ticks_per_second).to_fixed(3)
+  "<{opening} dur='{seconds}s' repeatCount='indefinite' keyTimes='{times.join(";")}' values='{values.join(";")}'/>"
+}
+
+// How far through the loop a tick is, with enough digits to keep neighboring ticks apart.
+fn Timeline.fraction(self, tick: Tick) -> Text {
+  if tick == 0 { return "0" }
+  if tick == @end() { return "1" }
+  (F64(tick) / F64(@end())).to_fixed("{@end()}".size + 1).trim_prefix("0")
+}
