@@ -1,6 +1,7 @@
 // Puts the picture's layers together as one SVG. Only numbers from the scene go into it, so there's
 // nothing to escape.
 import ./backdrop { frame_width }
+import ./leaf_art
 import ./light { Light }
 import ./room { units_per_pixel }
 import ./plant { Plant, ticks_per_day }
@@ -22,13 +23,14 @@ pub fn draw(scene: Scene, light: Light, plant: Plant, days_per_second: F64) -> T
     "<svg xmlns='http://www.w3.org/2000/svg' viewBox='{view.left} {view.top} {width} {height}'"
   svg.add(" width='{width / units_per_pixel}' height='{height / units_per_pixel}'>\n")
   svg.add("<title>A vine finds the light</title>\n")
-  svg.add("<defs>\n{backdrop.definitions()}</defs>\n")
+  svg.add("<defs>\n{backdrop.definitions()}{leaf_art.definitions}</defs>\n")
   svg.add(backdrop.far_wall(scene))
   svg.add(backdrop.glow(light))
   svg.add(backdrop.sunbeams(scene))
   svg.add(backdrop.openings(scene))
   svg.add(backdrop.poles(scene))
   svg.add(backdrop.walls(scene))
+  svg.add(leaf_art.draw(plant, timeline))
   svg.add(stem_art.draw(plant, timeline))
   svg + "</svg>\n"
 }

@@ -25,3 +25,28 @@ test "a vine finds its way around a shelf to the light" {
   )
   expect grown(Scene { ..setting, seed: each(1..=5) }).reaches_an_opening(setting)
 }
+
+fn under_a_skylight(brightness: Int) -> Scene {
+  room_with(
+    `"root": [20, 200], "days": 8, "openings": [{"x": 260, "y": 0, "width": 40, "height": 10, "brightness": `
+      + "{brightness}}]"
+  )
+}
+
+test "leaves gather more in a brighter room" {
+  expect seed_reserve
+    < grown(under_a_skylight(20)).tree.received
+    < grown(under_a_skylight(200)).tree.received
+}
+
+test "a leaf in the shade of others gets less light" {
+  setting = under_a_skylight(100)
+  light = Light(setting.room, setting.openings)
+  plant = grown(setting)
+  leaf = plant.leaves[0]
+  middle = plant.middle_of(leaf)
+  in_the_way = middle + light.source_direction(plant.stems.end(leaf.segment)) * 30.0
+  open = plant.light_on(leaf.segment, middle, light, Canopy([middle]))
+  shaded = plant.light_on(leaf.segment, middle, light, Canopy([middle, in_the_way]))
+  expect open > 300 and (shaded - open * 6 / 10).abs() <= 1
+}

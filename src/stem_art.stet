@@ -1,7 +1,7 @@
 // Draws the stems as they lengthen, thicken and darken. All lengths are in tenths of a pixel.
-import ./plant { Plant, ticks_per_day }
+import ./plant { Plant }
 import ./room { clearance }
-import ./timeline { Key, Timeline, last }
+import ./timeline { Key, Timeline, last, stages }
 import ./tree { Id, Tick }
 
 // A stem's color at each age, in days.
@@ -79,22 +79,12 @@ fn draw_piece(piece: Piece, plant: Plant, timeline: Timeline) -> Text {
   outlines =
     plant.stems.moving_ticks(piece.ids).map(tick => (tick, outline(piece.ids, plant, tick)))
   born = plant.stems.born(piece.ids[0])
-  colors = colors_until(plant.now, born)
+  colors = stages(born, plant.now, colors_by_age)
   "<path d='{last(outlines)}' stroke='{last(colors)}' stroke-width='{last(piece.widths)}'>"
     + timeline.animate("d", outlines)
     + timeline.animate("stroke", colors)
     + timeline.animate("stroke-width", piece.widths)
     + "</path>\n"
-}
-
-fn colors_until(last_tick: Tick, born: Tick) -> List<Key> {
-  var keys = List<Key>()
-  for (days, color) in colors_by_age {
-    tick = born + days * ticks_per_day
-    if tick <= last_tick { keys.push((tick, color)) }
-  }
-
-  keys
 }
 
 // The path at one tick. Segments that have yet to grow are dots at its end, since every frame of a

@@ -1,4 +1,5 @@
 // Turns values that change from tick to tick into SVG animations, which all loop together.
+import ./plant { ticks_per_day }
 import ./tree { Tick }
 
 // After the last tick of growth, the picture holds still for `rest_ticks`, and then starts again.
@@ -11,10 +12,27 @@ pub type Key = (Tick, Text)
 
 pub fn last(keys: [Key]) -> Str { keys[keys.size - 1].1 }
 
+// Keys for something that passes through stages, each so many days after `start`. The stages that
+// would come at or after `stop` are left out, apart from the first.
+pub fn stages(start: Tick, stop: Tick, values: [(Int, Str)]) -> List<Key> {
+  var keys = List<Key>()
+  for (days, value) in values {
+    tick = start + days * ticks_per_day
+    if keys.is_empty() or tick < stop { keys.push((tick, value)) }
+  }
+
+  keys
+}
+
 pub fn Timeline.end(self) -> Tick { @last_tick + rest_ticks }
 
 pub fn Timeline.animate(self, attribute: Str, keys: [Key]) -> Text {
   @element("animate attributeName='{attribute}'", keys)
+}
+
+// `kind` is translate, scale or rotate.
+pub fn Timeline.transform(self, kind: Str, keys: [Key]) -> Text {
+  @element("animateTransform attributeName='transform' type='{kind}'", keys)
 }
 
 // The keys have to be in order. The first value holds from the start, and the last to the end.

@@ -1,0 +1,54 @@
+// Draws the leaves as they unfold and ride on their stems. All lengths are in tenths of a pixel.
+import ./canopy { Leaf }
+import ./plant { Plant }
+import ./room { units_per_pixel }
+import ./timeline { Key, Timeline, last, stages }
+
+// A heart-shaped bean leaf on its stalk, pointing right. It takes its color from where it's used.
+const drawn_length = 300.0
+pub const definitions = """
+  <g id='leaf'>
+  <path d='M0 -5H90V5H0Z'/>
+  <path d='M85 0C45 -45 85 -105 150 -92S245 -25 300 0C245 25 215 79 150 92S45 45 85 0Z'/>
+  <path d='M85 0H300C245 25 215 79 150 92S45 45 85 0Z' fill='#021' fill-opacity='.22'/>
+  <path d='M85 0H270M100 0L140 -62M100 0L140 62M155 0L195 -42M155 0L195 42' fill='none' stroke='#efc' stroke-opacity='.3' stroke-width='6'/>
+  </g>
+
+  """
+
+// A leaf comes out folded along its midrib, and then opens. Each stage has its day, and the parts
+// of the full length and width.
+const unfolding = [(0, 0.0, 0.0), (1, 0.3, 0.08), (3, 0.72, 0.3), (5, 0.93, 0.85), (8, 1.0, 1.0)]
+
+const young_color = "#b4e86a"
+const greens = ["#4c9e3c", "#3f8f3d", "#62ae3f", "#378040"]
+
+pub fn draw(plant: Plant, timeline: Timeline) -> Text {
+  plant.leaves.map(leaf => draw_leaf(leaf, plant, timeline)).join("")
+}
+
+fn draw_leaf(leaf: Leaf, plant: Plant, timeline: Timeline) -> Text {
+  places = plant.stems.moving_ticks([leaf.segment]).map(tick => {
+    end = plant.stems.pose_at(leaf.segment, tick).to
+    (tick, "{end.x} {end.y}")
+  })
+
+  born = plant.stems.born(leaf.segment)
+  sizes = unfolding.map(((days, length, width)) => (days, scale(leaf, length, width)))
+  scales = stages(born, plant.now, sizes.map(((days, size)) => (days, size[..])))
+  colors = stages(born, plant.now, [(1, young_color), (9, greens[leaf.segment % greens.size])])
+  degrees = leaf.direction.y.atan2(leaf.direction.x).to_degrees().to_fixed(0)
+
+  "<g transform='translate({last(places)})'>{timeline.transform("translate", places)}"
+    + "<g transform='rotate({degrees})'>"
+    + "<use href='#leaf' transform='scale({last(scales)})' fill='{last(colors)}'>"
+    + timeline.transform("scale", scales)
+    + timeline.animate("fill", colors)
+    + "</use></g></g>\n"
+}
+
+// A leaf that points left is flipped, so that its dark half is always the lower one.
+fn scale(leaf: Leaf, length: F64, width: F64) -> Text {
+  full = leaf.length * F64(units_per_pixel) / drawn_length
+  "{(full * length).to_fixed(2)} {(full * width).copysign(leaf.direction.x).to_fixed(2)}"
+}
