@@ -4,8 +4,8 @@
 - The artist supplies "pruning times", but the spec doesn't say where the cut falls. She may name a
   point, and the living stem nearest to it is cut. With a time alone, the longest stem loses its
   last third.
-- A tip can't go round a wall as it does a pole. So it twines around poles, and clings to the tops
-  and sides of walls. Ceilings and other stems give it no hold.
+- A tip can't go round a wall as it does a pole. So it twines around poles, and clings to walls,
+  floors and ceilings, following them round corners. Other stems give it no hold.
 
 ## Rules that must always hold
 1. Growth never spends more whole units of energy than the plant has stored.

@@ -44,11 +44,13 @@ pub fn grow(scene: Scene, light: Light) -> Plant {
 }
 
 fn Plant.new(scene: Scene) -> Plant {
+  var rng = random.new(scene.seed)
+  first = Shoot(seed, vec2(0.0, -1.0), edit rng)
   Plant {
     tree: Tree(seed_reserve),
     stems: Stems(scene.room, scene.root),
-    tips: [Tip { shoot: Shoot(seed, vec2(0.0, -1.0)) }],
-    rng: random.new(scene.seed),
+    tips: [Tip { shoot: first }],
+    rng,
   }
 }
 
@@ -62,6 +64,7 @@ fn Plant.live_a_day(edit self, scene: Scene, light: Light) {
   for _ in 0..ticks_per_day {
     @now += 1
     for index in 0..@tips.size {
+      @tips[index].shoot.sway(edit @stems, @now)
       if @tips[index].allowance > 0 { @lengthen(index, scene, light) }
     }
 
@@ -98,18 +101,20 @@ fn Plant.light_on_bud(self, id: Id, light: Light, canopy: Canopy) -> Int {
   @light_on(id, @stems.end(id).pixels(), light, canopy)
 }
 
-// Adds a segment to a tip. A tip that has nowhere to go, or has reached an opening, is finished.
+// Adds a segment to a tip. A tip is finished if it has nowhere to go, has hung too far, or has
+// reached an opening.
 fn Plant.lengthen(edit self, index: Int, scene: Scene, light: Light) {
   edit tip = @tips[index]
   parent = tip.shoot.tip
-  for step in tip.shoot.options(@stems.end(parent), light, edit @rng) {
+  for step in tip.shoot.options(@stems.end(parent), scene.room, light, edit @rng) {
     if not @stems.extend(parent, step.to, @now) { continue }
 
     has_bud = (tip.shoot.length + 1) % bud_spacing == 0
     id = @tree.sprout(parent, has_bud) else panic("allowances add up to no more than the store")
     tip.allowance -= 1
-    tip.shoot.advance(id, step)
-    tip.is_finished = scene.openings.any(opening => opening.area.has(step.to))
+    tip.shoot.advance(id, step, scene.room, @now)
+    tip.is_finished =
+      tip.shoot.is_exhausted() or scene.openings.any(opening => opening.area.has(step.to))
     if has_bud {
       @leaves.push(new_leaf(tip.shoot, step.to, step.heading, light, edit @rng))
     }

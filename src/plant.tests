@@ -50,3 +50,27 @@ test "a leaf in the shade of others gets less light" {
   shaded = plant.light_on(leaf.segment, middle, light, Canopy([middle, in_the_way]))
   expect open > 300 and (shaded - open * 6 / 10).abs() <= 1
 }
+
+test "a tip swings to both sides as it grows" {
+  plant = grown(room_with(`"root": [150, 200], "days": 4`))
+  xs = plant.stems.tracks[12][1..].map(frame => frame.pose.to.x)
+  moves = List.filled_by(xs.size - 1, i => xs[i + 1] - xs[i])
+  expect moves.any(move => move > 3) and moves.any(move => move < -3)
+}
+
+test "with nothing to hold, a shoot droops instead of standing up to the light" {
+  setting = room_with(
+    `"root": [150, 200], "days": 7, "openings": [{"x": 130, "y": 0, "width": 40, "height": 10}]`
+  )
+  plant = grown(Scene { ..setting, seed: each(1..=5) })
+  heights = plant.ids().map(id => 2000 - plant.stems.end(id).y)
+  highest = heights.max() else panic("there's a seed")
+  expect 400 < highest < 1500 and heights[39] < highest - 200
+}
+
+test "a wall holds a shoot up" {
+  setting = room_with(
+    `"root": [5, 200], "days": 9, "openings": [{"x": 0, "y": 0, "width": 40, "height": 10}]`
+  )
+  expect grown(Scene { ..setting, seed: each(1..=5) }).reaches_an_opening(setting)
+}

@@ -78,3 +78,26 @@ pub fn Room.is_clear(self, area: Rect) -> Bool {
 }
 
 pub fn Room.is_clear_at(self, point: Point) -> Bool { @is_clear(Rect.around(point, point)) }
+
+// A unit vector toward the nearest wall or edge of the room, if one is within `reach` pixels of a
+// point that's clear.
+pub fn Room.way_to_wall(self, point: Point, reach: F64) -> Vec? {
+  var spots: List<Point> = [
+    Point { ..point, x: @bounds.left },
+    Point { ..point, x: @bounds.right },
+    Point { ..point, y: @bounds.top },
+    Point { ..point, y: @bounds.bottom },
+  ]
+  nearby = Rect.around(point, point).padded(to_units(reach))
+  for wall in @walls {
+    if wall.overlaps(nearby) {
+      spots.push(Point {
+        x: point.x.clamp(wall.left, wall.right),
+        y: point.y.clamp(wall.top, wall.bottom),
+      })
+    }
+  }
+
+  offset = try spots.map(spot => spot.pixels() - point.pixels()).min_by(each => each.length())
+  if offset.length() <= reach { offset.normalize() } else { none }
+}

@@ -23,3 +23,10 @@ test "a point survives the trip through pixels" (x: i32, y: i32) {
   point = Point { x, y }
   expect Point.nearest(point.pixels()) == point
 }
+
+test "the nearest wall is found, if it's within reach" {
+  room = room_with_wall()
+  expect room.way_to_wall(at(92, 90), 20) == vec2(1.0, 0.0)
+  expect room.way_to_wall(at(88, 90), 20) == vec2(0.0, 1.0)
+  expect room.way_to_wall(at(50, 50), 20) is none
+}

@@ -1,54 +1,166 @@
-// How one growing tip behaves. A shoot only proposes where to go: the plant pays for each step, and
-// the stems refuse any that would touch a wall.
+// How one growing tip behaves: it heads for the light, circles in search of support, and droops if
+// it finds none. A shoot only proposes where to go. The plant pays for each step, and the stems
+// refuse any that would touch a wall.
+import math { tau }
 import random { Rng }
 import vectors { vec2 }
 import ./light { Light }
-import ./room { Point, Vec }
-import ./tree { Id }
+import ./room { Point, Room, Vec }
+import ./stems { Stems }
+import ./tree { Id, Tick }
 
 // In pixels.
 const segment_length = 5.0
 
+// A segment can bend for this many ticks, unless its shoot finds support first.
+const soft_ticks = 26
+
+// The last few segments sweep the tip from side to side, each by up to this many radians.
+const circling_segments = 9
+const circling_bend = 0.13
+const ticks_per_circle = 11.0
+
+// How far a soft segment gives in a tick, in radians for each pixel of leverage that it bears.
+const sag_rate = 1.1e-5
+
+// In segments since the last support: where a tip starts to tire, where it only hangs, and where it
+// gives up.
+const tiring_span = 10
+const hanging_span = 23
+const longest_span = 42
+
+// How near a wall has to be, in pixels, to hold a stem, and for a circling tip to find it.
+const wall_touch = 8.0
+const wall_reach = 28.0
+
 const up = vec2(0.0, -1.0)
+
+// A segment that can still bend. `heading` is the way that it would point without the circling.
+data Joint { id: Id, heading: Vec, born: Tick }
 
 pub type Shoot {
   pub readonly tip: Id,
   pub readonly length: Int = 0,  // in segments
+  span: Int = 0,                 // the segments since its last support
   heading: Vec,
-  wander: F64 = 0.0,  // how sharply it's veering, in radians for each segment
+  wander: F64 = 0.0,       // how sharply it's veering, in radians for each segment
+  soft: List<Joint> = [],  // from the oldest to the tip
+  phase: F64,              // where the tip is in its circle
+  swing: F64 = 0.0,        // how far the circling has turned the tip, in radians
 }
 
 // A place where the next segment could end.
-pub data Step { to: Point, heading: Vec }
+pub data Step { to: Point, heading: Vec, is_turned_aside: Bool }
 
-pub fn Shoot.new(bud: Id, heading: Vec) -> Shoot { Shoot { tip: bud, heading } }
+pub fn Shoot.new(bud: Id, heading: Vec, edit rng: Rng) -> Shoot {
+  Shoot { tip: bud, heading, phase: tau * rng.float() }
+}
 
 pub fn turned(direction: Vec, radians: F64) -> Vec {
   direction.rotate(vec2(radians.cos(), radians.sin()))
 }
 
+pub fn Shoot.is_exhausted(self) -> Bool { @span >= longest_span }
+
+// Moves the soft segments through one tick of drooping and circling.
+pub fn Shoot.sway(edit self, edit stems: Stems, now: Tick) {
+  @phase = (@phase + tau / ticks_per_circle).floor_mod(tau)
+  @soft.retain(joint => now - joint.born <= soft_ticks)
+  first = @soft.first() else return @stiffen()
+  var position = stems.pose(first.id).from.pixels()
+
+  var sag = 0.0, swing = 0.0, ends = List<Point>()
+  for i in 0..@soft.size {
+    sag += sag_rate * leverage(@soft[i..])
+    @soft[i].heading = sagged(@soft[i].heading, sag)
+
+    // The bend runs up the stem as a wave, which is how a circle looks from the side.
+    from_tip = @soft.size - i
+    if from_tip <= circling_segments {
+      swing += circling_bend * (@phase + 0.25 * F64(from_tip)).sin()
+    }
+
+    position += turned(@soft[i].heading, swing) * segment_length
+    ends.push(Point.nearest(position))
+  }
+
+  // A shoot that runs into a wall stays leaning on it.
+  if not stems.bend(@soft.map(joint => joint.id), ends, now) { return @stiffen() }
+  @heading = sagged(@heading, sag)
+  @swing = swing
+}
+
+// Weight turns a segment until it hangs straight down, but no further.
+fn sagged(heading: Vec, radians: F64) -> Vec {
+  if heading.y > 0.0 and heading.x * radians <= 0.0 { heading } else { turned(heading, radians) }
+}
+
+// How far these segments reach out to the right of their foot, added up, in pixels.
+fn leverage(joints: [Joint]) -> F64 {
+  var reach = 0.0, total = 0.0
+  for joint in joints {
+    reach += joint.heading.x * segment_length
+    total += reach
+  }
+
+  total
+}
+
+// Leaves every segment as it now stands, for good.
+fn Shoot.stiffen(edit self) {
+  @soft.clear()
+  @heading = turned(@heading, @swing)
+  @swing = 0.0
+}
+
+// Where the tip would like to go, by the light, its own weight and the wall that it has found. The
+// longer the answer, the more sharply it turns.
+fn Shoot.pull(self, end: Point, toward_light: Vec, room: Room) -> Vec {
+  if room.way_to_wall(end, wall_reach) is some(way) and is_worth_following(way, toward_light) {
+    along = way.perpendicular()
+    forward = along * along.dot(toward_light + up * 0.3).sign()
+
+    // The circling goes on, so the stem crosses the wall in scallops.
+    return forward * 2.2 + way * (0.9 + 1.6 * @phase.sin())
+  }
+
+  tiredness = (F64(@span - tiring_span) / F64(hanging_span - tiring_span)).clamp(0.0, 1.0)
+  (toward_light + up * 0.5).mix(-up * 1.8, tiredness)
+}
+
+// A tip leaves a wall when the light is nearly straight out from it, and leaves a floor sooner.
+fn is_worth_following(way_to_wall: Vec, toward_light: Vec) -> Bool {
+  toward_light.dot(way_to_wall) > if way_to_wall.y > 0.9 { -0.3 } else { -0.8 }
+}
+
 // The steps that the tip would take from `end`, best first. All but the first turn aside, for when
 // a wall is in the way.
-pub fn Shoot.options(edit self, end: Point, light: Light, edit rng: Rng) -> List<Step> {
-  @wander = 0.8 * @wander + 0.1 * (rng.float() - 0.5)
+pub fn Shoot.options(edit self, end: Point, room: Room, light: Light, edit rng: Rng) -> List<Step> {
+  @wander = 0.7 * @wander + 0.16 * (rng.float() - 0.5)
   toward_light = light.source_direction(end)
-  pull = toward_light + up * 0.4
-  ahead = turned((@heading + pull * 0.14).normalize() else @heading, @wander)
+  steered = (@heading + @pull(end, toward_light, room) * 0.14).normalize() else @heading
+  ahead = turned(steered, @wander + @swing)
 
   aside = List
-    .filled_by(15, i => turned(ahead, F64(i - 7) * 0.26))
+    .filled_by(21, i => turned(ahead, F64(i - 10) * 0.26))
     .sorted_by(heading => -heading.dot(ahead + toward_light * 0.8))
-  var headings: List<Vec> = [ahead]
-  headings.extend(aside)
-  headings.map(heading => Step {
-    to: Point.nearest(end.pixels() + heading * segment_length),
-    heading,
-  })
+  var steps: List<Step> = [step_from(end, ahead, false)]
+  for heading in aside { steps.push(step_from(end, heading, true)) }
+  steps
+}
+
+fn step_from(end: Point, heading: Vec, is_turned_aside: Bool) -> Step {
+  Step { to: Point.nearest(end.pixels() + heading * segment_length), heading, is_turned_aside }
 }
 
 // Makes the new segment `id` the tip.
-pub fn Shoot.advance(edit self, id: Id, step: Step) {
+pub fn Shoot.advance(edit self, id: Id, step: Step, room: Room, now: Tick) {
   @tip = id
   @length += 1
-  @heading = step.heading
+  @heading = turned(step.heading, -@swing)
+  @soft.push(Joint { id, heading: @heading, born: now })
+
+  is_held = room.way_to_wall(step.to, wall_touch) is not none
+  @span = if is_held { 0 } else { @span + 1 }
+  if is_held or step.is_turned_aside { @stiffen() }
 }
