@@ -15,6 +15,7 @@ pub fn draw(scene: Scene, light: Light, plant: Plant, days_per_second: F64) -> T
     ticks_per_second: days_per_second * F64(ticks_per_day),
   }
 
+  stems = stem_art.draw(plant, timeline)
   view = scene.room.bounds.padded(frame_width)
   width = view.right - view.left
   height = view.bottom - view.top
@@ -28,9 +29,10 @@ pub fn draw(scene: Scene, light: Light, plant: Plant, days_per_second: F64) -> T
   svg.add(backdrop.glow(light))
   svg.add(backdrop.sunbeams(scene))
   svg.add(backdrop.openings(scene))
+  svg.add(stems.behind)
   svg.add(backdrop.poles(scene))
   svg.add(backdrop.walls(scene))
   svg.add(leaf_art.draw(plant, timeline))
-  svg.add(stem_art.draw(plant, timeline))
+  svg.add(stems.in_front)
   svg + "</svg>\n"
 }

@@ -32,6 +32,7 @@ pub type Plant {
   pub readonly tree: Tree,
   pub readonly stems: Stems,
   pub readonly leaves: List<Leaf> = [],
+  pub readonly behind_poles: Set<Id> = Set(),
   pub readonly now: Tick = 0,
   tips: List<Tip>,
   rng: Rng,
@@ -106,7 +107,7 @@ fn Plant.light_on_bud(self, id: Id, light: Light, canopy: Canopy) -> Int {
 fn Plant.lengthen(edit self, index: Int, scene: Scene, light: Light) {
   edit tip = @tips[index]
   parent = tip.shoot.tip
-  for step in tip.shoot.options(@stems.end(parent), scene.room, light, edit @rng) {
+  for step in tip.shoot.options(@stems.end(parent), scene, light, edit @rng) {
     if not @stems.extend(parent, step.to, @now) { continue }
 
     has_bud = (tip.shoot.length + 1) % bud_spacing == 0
@@ -115,6 +116,7 @@ fn Plant.lengthen(edit self, index: Int, scene: Scene, light: Light) {
     tip.shoot.advance(id, step, scene.room, @now)
     tip.is_finished =
       tip.shoot.is_exhausted() or scene.openings.any(opening => opening.area.has(step.to))
+    if step.is_behind_pole() { @behind_poles.add(id) }
     if has_bud {
       @leaves.push(new_leaf(tip.shoot, step.to, step.heading, light, edit @rng))
     }

@@ -74,3 +74,12 @@ test "a wall holds a shoot up" {
   )
   expect grown(Scene { ..setting, seed: each(1..=5) }).reaches_an_opening(setting)
 }
+
+test "a pole carries a shoot to a skylight that it couldn't reach alone" {
+  setting = room_with(
+    `"root": [125, 200], "days": 10, "poles": [{"from": [150, 200], "to": [150, 0]}], `
+      + `"openings": [{"x": 130, "y": 0, "width": 40, "height": 10}]`
+  )
+  plant = grown(Scene { ..setting, seed: each(1..=5) })
+  expect plant.reaches_an_opening(setting) and plant.behind_poles.size > 10
+}

@@ -6,8 +6,10 @@ import random { Rng }
 import vectors { vec2 }
 import ./light { Light }
 import ./room { Point, Room, Vec }
+import ./scene { Pole, Scene }
 import ./stems { Stems }
 import ./tree { Id, Tick }
+import ./twine { Twine, grip, way_to_pole }
 
 // In pixels.
 const segment_length = 5.0
@@ -45,12 +47,17 @@ pub type Shoot {
   heading: Vec,
   wander: F64 = 0.0,       // how sharply it's veering, in radians for each segment
   soft: List<Joint> = [],  // from the oldest to the tip
-  phase: F64,              // where the tip is in its circle
-  swing: F64 = 0.0,        // how far the circling has turned the tip, in radians
+  twine: Twine? = none,
+  used_poles: List<Pole> = [],  // It never goes back to one, or it would tie itself in knots.
+  phase: F64,                   // where the tip is in its circle
+  swing: F64 = 0.0,             // how far the circling has turned the tip, in radians
 }
 
 // A place where the next segment could end.
-pub data Step { to: Point, heading: Vec, is_turned_aside: Bool }
+pub data Step { to: Point, heading: Vec, kind: StepKind }
+pub type StepKind = ahead | turned_aside | twining(Twine)
+
+pub fn Step.is_behind_pole(self) -> Bool { @kind is :twining(twine) and twine.is_behind() }
 
 pub fn Shoot.new(bud: Id, heading: Vec, edit rng: Rng) -> Shoot {
   Shoot { tip: bud, heading, phase: tau * rng.float() }
@@ -113,9 +120,10 @@ fn Shoot.stiffen(edit self) {
   @swing = 0.0
 }
 
-// Where the tip would like to go, by the light, its own weight and the wall that it has found. The
-// longer the answer, the more sharply it turns.
-fn Shoot.pull(self, end: Point, toward_light: Vec, room: Room) -> Vec {
+// Where the tip would like to go, by the light, its own weight and the support that it has found.
+// The longer the answer, the more sharply it turns.
+fn Shoot.pull(self, end: Point, toward_light: Vec, room: Room, poles: [Pole]) -> Vec {
+  if way_to_pole(poles, end.pixels(), toward_light) is some(way) { return way * 2.2 }
   if room.way_to_wall(end, wall_reach) is some(way) and is_worth_following(way, toward_light) {
     along = way.perpendicular()
     forward = along * along.dot(toward_light + up * 0.3).sign()
@@ -133,24 +141,42 @@ fn is_worth_following(way_to_wall: Vec, toward_light: Vec) -> Bool {
   toward_light.dot(way_to_wall) > if way_to_wall.y > 0.9 { -0.3 } else { -0.8 }
 }
 
-// The steps that the tip would take from `end`, best first. All but the first turn aside, for when
-// a wall is in the way.
-pub fn Shoot.options(edit self, end: Point, room: Room, light: Light, edit rng: Rng) -> List<Step> {
-  @wander = 0.7 * @wander + 0.16 * (rng.float() - 0.5)
+// The steps that the tip would take from `end`, best first: on around its pole, straight ahead, or
+// turned aside because a wall is in the way.
+pub fn Shoot.options(
+  edit self,
+  end: Point,
+  scene: Scene,
+  light: Light,
+  edit rng: Rng,
+) -> List<Step> {
   toward_light = light.source_direction(end)
-  steered = (@heading + @pull(end, toward_light, room) * 0.14).normalize() else @heading
-  ahead = turned(steered, @wander + @swing)
+  poles = scene.poles.filter(pole => not @used_poles.has(pole))
+  var steps = List<Step>()
+  if grip(@twine, poles, end.pixels(), toward_light)?.next(toward_light) is some(twine) {
+    steps.push(Step {
+      to: Point.nearest(twine.position()),
+      heading: twine.course,
+      kind: :twining(twine),
+    })
+  }
 
-  aside = List
-    .filled_by(21, i => turned(ahead, F64(i - 10) * 0.26))
-    .sorted_by(heading => -heading.dot(ahead + toward_light * 0.8))
-  var steps: List<Step> = [step_from(end, ahead, false)]
-  for heading in aside { steps.push(step_from(end, heading, true)) }
+  @wander = 0.7 * @wander + 0.16 * (rng.float() - 0.5)
+  steered =
+    (@heading + @pull(end, toward_light, scene.room, poles) * 0.14).normalize() else @heading
+  ahead = turned(steered, @wander + @swing)
+  steps.push(step_from(end, ahead, :ahead))
+
+  aside = List.filled_by(21, i => turned(ahead, F64(i - 10) * 0.26))
+  for heading in aside.sorted_by(each => -each.dot(ahead + toward_light * 0.8)) {
+    steps.push(step_from(end, heading, :turned_aside))
+  }
+
   steps
 }
 
-fn step_from(end: Point, heading: Vec, is_turned_aside: Bool) -> Step {
-  Step { to: Point.nearest(end.pixels() + heading * segment_length), heading, is_turned_aside }
+fn step_from(end: Point, heading: Vec, kind: StepKind) -> Step {
+  Step { to: Point.nearest(end.pixels() + heading * segment_length), heading, kind }
 }
 
 // Makes the new segment `id` the tip.
@@ -159,8 +185,10 @@ pub fn Shoot.advance(edit self, id: Id, step: Step, room: Room, now: Tick) {
   @length += 1
   @heading = turned(step.heading, -@swing)
   @soft.push(Joint { id, heading: @heading, born: now })
+  @twine = if step.kind is :twining(twine) { twine } else { none }
+  if @twine is some(twine) { @used_poles.push_unique(twine.pole) }
 
-  is_held = room.way_to_wall(step.to, wall_touch) is not none
+  is_held = @twine is not none or room.way_to_wall(step.to, wall_touch) is not none
   @span = if is_held { 0 } else { @span + 1 }
-  if is_held or step.is_turned_aside { @stiffen() }
+  if is_held or step.kind is :turned_aside { @stiffen() }
 }

@@ -16,20 +16,38 @@ const colors_by_age = [
 // A few segments in a row that look alike, and so are drawn as one path.
 data Piece { ids: List<Id>, widths: List<Key> = [] }
 
-pub fn draw(plant: Plant, timeline: Timeline) -> Text {
+// The poles are drawn between these two.
+pub data Layers { behind: Text, in_front: Text }
+
+pub fn draw(plant: Plant, timeline: Timeline) -> Layers {
   var pieces = split_into_pieces(plant)
   thicken(edit pieces, plant)
 
-  var svg = "<g fill='none' stroke-linecap='round' stroke-linejoin='round'>\n"
-  for piece in pieces { svg.add(draw_piece(piece, plant, timeline)) }
-  svg + "</g>\n"
+  var behind = "", in_front = ""
+  for piece in pieces {
+    edit layer = if plant.behind_poles.has(piece.ids[0]) { behind } else { in_front }
+    layer.add(draw_piece(piece, plant, timeline))
+  }
+
+  Layers { behind: group(behind), in_front: group(in_front) }
+}
+
+fn group(paths: Str) -> Text {
+  "<g fill='none' stroke-linecap='round' stroke-linejoin='round'>\n{paths}</g>\n"
+}
+
+// Whether a segment can be drawn as part of its parent's path.
+fn is_like_parent(id: Id, plant: Plant) -> Bool {
+  parent = plant.tree.parents[id]
+  plant.tree.buds[parent] is :absent
+    and plant.behind_poles.has(id) == plant.behind_poles.has(parent)
 }
 
 fn split_into_pieces(plant: Plant) -> List<Piece> {
   var pieces = List<Piece>(), piece_ending_at = Map<Id, Int>()
   for id in 1..plant.tree.size() {
     parent = plant.tree.parents[id]
-    if plant.tree.buds[parent] is :absent and piece_ending_at.swap_remove(parent) is some(index) {
+    if is_like_parent(id, plant) and piece_ending_at.swap_remove(parent) is some(index) {
       pieces[index].ids.push(id)
       piece_ending_at[id] = index
     } else {

@@ -1,0 +1,68 @@
+// How a tip finds a pole and winds around it. The helix is seen from the side, so it's a wave that
+// passes in front of the pole and behind it by turns.
+import math { pi, tau }
+import vectors { vec2 }
+import ./room { Vec }
+import ./scene { Pole }
+
+// In pixels: the helix's radius, how far it climbs with each segment, and how far off a circling
+// tip finds a pole.
+const radius = 7.5
+const rise = 4.2
+const reach = 38.0
+
+const segments_per_turn = 11.0
+
+// A place on a helix. `course` is a unit vector along the pole, the way that the tip is going.
+pub data Twine { pole: Pole, course: Vec, along: F64, angle: F64 }
+
+pub fn Twine.position(self) -> Vec {
+  @pole.foot + @pole.axis * @along + @pole.axis.perpendicular() * (radius * @angle.sin())
+}
+
+// Whether the segment that ends here is on the far side of the pole.
+pub fn Twine.is_behind(self) -> Bool { (@angle - pi / segments_per_turn).cos() < 0.0 }
+
+// Where a tip wants a pole to lead: to the light, and other things being equal, upward.
+fn goal(toward_light: Vec) -> Vec { toward_light + vec2(0.0, -0.35) }
+
+// The next place on the helix, or none if the pole has ended or now leads well away from the light.
+pub fn Twine.next(self, toward_light: Vec) -> Twine? {
+  along = @along + rise * @course.dot(@pole.axis)
+  if not 0.0 <= along <= @pole.length or @course.dot(goal(toward_light)) < -0.6 { return none }
+  Twine { ..self, along, angle: (@angle + tau / segments_per_turn).floor_mod(tau) }
+}
+
+// Where a tip at `position` would join the best pole within `distance`. A pole is only worth taking
+// if there's enough of it left, and it leads the right way.
+fn best_within(distance: F64, poles: [Pole], position: Vec, toward_light: Vec) -> Twine? {
+  twines = poles.filter_map(pole => {
+    offset = position - pole.foot
+    along = offset.dot(pole.axis).clamp(0.0, pole.length)
+    is_forward = pole.axis.dot(goal(toward_light)) > 0.0
+    remaining = if is_forward { pole.length - along } else { along }
+    if (offset - pole.axis * along).length() > distance or remaining < 4.0 * rise { return none }
+
+    angle = (offset.dot(pole.axis.perpendicular()) / radius).clamp(-1.0, 1.0).asin()
+    some(Twine { pole, course: if is_forward { pole.axis } else { -pole.axis }, along, angle })
+  })
+
+  twines.max_by(twine => twine.course.dot(goal(toward_light)))
+}
+
+// The grip of a tip at `position`. It keeps the one that it has, unless it touches a clearly better
+// pole.
+pub fn grip(current: Twine?, poles: [Pole], position: Vec, toward_light: Vec) -> Twine? {
+  touched = best_within(radius + 1.0, poles, position, toward_light) else return current
+  held = current else return touched
+  is_better = (touched.course - held.course).dot(goal(toward_light)) > 0.1
+  if is_better { touched } else { held }
+}
+
+// A unit vector toward a pole that a tip at `position` can reach by circling.
+pub fn way_to_pole(poles: [Pole], position: Vec, toward_light: Vec) -> Vec? {
+  twine = try best_within(reach, poles, position, toward_light)
+  (
+    twine.pole.foot + twine.pole.axis * twine.along + twine.course * (4.0 * rise) - position
+  ).normalize()
+}

@@ -1,0 +1,29 @@
+const up = vec2(0.0, -1.0)
+const upright = Pole { foot: vec2(100.0, 200.0), axis: up, length: 100 }
+const crossbar = Pole { foot: vec2(50.0, 150.0), axis: vec2(1.0, 0.0), length: 200 }
+
+test "a tip only grips a pole that it touches, but finds one further off" {
+  expect grip(none, [upright], vec2(108.0, 190.0), up) is some(twine) and twine.course == up
+  expect grip(none, [upright], vec2(120.0, 190.0), up) is none
+  expect way_to_pole([upright], vec2(120.0, 190.0), up) is some(way) and way.x < 0.0
+  expect way_to_pole([upright], vec2(150.0, 190.0), up) is none
+}
+
+test "the helix passes behind and in front by turns, and stops at the top" {
+  var twine = grip(none, [upright], vec2(100.0, 200.0), up) else panic("it's touching")
+  var sides = ""
+  while twine.next(up) is some(next) {
+    expect (next.position().x - 100.0).abs() <= radius and next.position().y < twine.position().y
+    sides.add(if next.is_behind() { "b" } else { "f" })
+    twine = next
+  }
+
+  expect sides.size == 23 and sides.contains("fbbbb") and sides.contains("bffff")
+}
+
+test "a tip changes to a pole that leads to the light, and lets go of one that leads away" {
+  held = grip(none, [upright], vec2(100.0, 150.0), up) else panic("it's touching")
+  expect grip(held, [upright, crossbar], held.position(), up)?.pole == upright
+  expect grip(held, [upright, crossbar], held.position(), vec2(1.0, 0.0))?.pole == crossbar
+  expect held.next(-up) is none
+}
