@@ -36,18 +36,26 @@ pub fn Canopy.new(middles: [Vec]) -> Canopy {
 
 // The part of the light, from 0 to 1, that gets past the leaves between `position` and its source.
 pub fn Canopy.exposure(self, position: Vec, toward_light: Vec) -> F64 {
+  leaf_transmission.powi(@count_near(position, offset => shades(offset, toward_light)))
+}
+
+// How many leaves are within two leaves' lengths of `position`.
+pub fn Canopy.crowding(self, position: Vec) -> Int {
+  @count_near(position, offset => offset.length() < 45.0)
+}
+
+// Counts the leaves whose offset from `position` passes a test, which none a whole square away may.
+fn Canopy.count_near(self, position: Vec, counts: fn(Vec) -> Bool) -> Int {
   (column, row) = square_of(position)
-  var exposure = 1.0
+  var total = 0
   for y in row - 1..=row + 1 {
     for x in column - 1..=column + 1 {
       middles = @squares.get((x, y)) else continue
-      for middle in middles {
-        if shades(middle - position, toward_light) { exposure *= leaf_transmission }
-      }
+      total += middles.count(middle => counts(middle - position))
     }
   }
 
-  exposure
+  total
 }
 
 // A leaf's own offset is zero, so it doesn't shade itself.

@@ -100,10 +100,12 @@ pub fn Light.glow(self, column: Int, row: Int) -> F64 {
   1.0 / (1.0 + @distance(column, row) / half_glow_distance)
 }
 
+pub fn Light.glow_at(self, point: Point) -> F64 { @glow(point.x / cell_size, point.y / cell_size) }
+
 // The light at a point where a stem may be. It's 0 in a sealed room, and 1 beside ordinary
 // daylight.
 pub fn Light.at(self, point: Point) -> F64 {
-  var total = @glow(point.x / cell_size, point.y / cell_size)
+  var total = @glow_at(point)
   for opening in @openings {
     back = -opening.sun
     if crossing(opening.area, point.pixels(), back) is some((to_opening, _))

@@ -1,12 +1,11 @@
 // Grows the vine, day by day, and keeps all that the picture needs to replay it.
 import random { Rng }
-import vectors { vec2 }
 import ./canopy { Canopy, Leaf }
 import ./energy { Bid }
 import ./light { Light }
 import ./room { Point, Vec }
 import ./scene { Scene }
-import ./shoot { Shoot, turned }
+import ./shoot { Origin, Shoot, bud_spacing, soft_ticks, turned, up }
 import ./stems { Stems }
 import ./tree { Id, Tick, Tree, seed }
 
@@ -17,13 +16,16 @@ pub const ticks_per_day = 6
 pub const seed_reserve = 700
 
 // What one unshaded leaf gathers in a day of ordinary daylight.
-const leaf_yield = 26
+const leaf_yield = 20
 
 // Light is counted in whole parts, of which ordinary daylight has this many.
 const daylight = 1000
 
-// Every so many segments along a shoot, there's a leaf with a sleeping bud beside it.
-const bud_spacing = 5
+// A sleeping bud stirs, and asks for energy, with this chance in a day of ordinary daylight. It has
+// to be this many pixels from every growing tip, and have no more than this many leaves around it.
+const stirring_chance = 0.09
+const tip_dominance = 50.0
+const most_crowding = 7
 
 // A shoot that's still growing, and how many more segments it has been given energy for today.
 data Tip { shoot: Shoot, allowance: Int = 0, is_finished: Bool = false }
@@ -34,6 +36,8 @@ pub type Plant {
   pub readonly leaves: List<Leaf> = [],
   pub readonly behind_poles: Set<Id> = Set(),
   pub readonly now: Tick = 0,
+  pub readonly arrivals: List<Id> = [],  // the segments at which shoots reached an opening
+  spans: List<Int> = [0],  // for each segment, how many lie between it and the last support
   tips: List<Tip>,
   rng: Rng,
 }
@@ -46,7 +50,10 @@ pub fn grow(scene: Scene, light: Light) -> Plant {
 
 fn Plant.new(scene: Scene) -> Plant {
   var rng = random.new(scene.seed)
-  first = Shoot(seed, vec2(0.0, -1.0), edit rng)
+  first = Shoot.leader(
+    Origin { bud: seed, position: scene.root.pixels(), heading: up, span: 0 },
+    edit rng,
+  )
   Plant {
     tree: Tree(seed_reserve),
     stems: Stems(scene.room, scene.root),
@@ -60,7 +67,7 @@ fn Plant.live_a_day(edit self, scene: Scene, light: Light) {
   canopy = Canopy(living.map(leaf => @middle_of(leaf)))
   leaf_light = living.map(leaf => @light_on(leaf.segment, @middle_of(leaf), light, canopy))
   @tree.gather(leaf_light.sum() * leaf_yield / daylight)
-  @share_energy(light, canopy)
+  @share_energy(scene, light, canopy)
 
   for _ in 0..ticks_per_day {
     @now += 1
@@ -73,17 +80,68 @@ fn Plant.live_a_day(edit self, scene: Scene, light: Light) {
   }
 }
 
-// Each tip asks for a full day's growth. What it's given stays in the store until it's spent.
-fn Plant.share_energy(edit self, light: Light, canopy: Canopy) {
-  bids = List.filled_by(@tips.size, index => {
-    Bid {
-      bud: index,
-      light: @light_on_bud(@tips[index].shoot.tip, light, canopy),
-      wanted: ticks_per_day,
-    }
+// Each tip, and each sleeping bud that stirs, asks for a full day's growth. A bud wakes if it gets
+// any. What's given stays in the store until it's spent.
+fn Plant.share_energy(edit self, scene: Scene, light: Light, canopy: Canopy) {
+  var rivals = @tips.map(tip => tip.shoot)
+  rivals.append(@stirring_shoots(scene, light, canopy))
+  bids = List.filled_by(rivals.size, bud => {
+    Bid { bud, light: @light_on_bud(rivals[bud].tip, light, canopy), wanted: ticks_per_day }
   })
 
-  for each in energy.share(@tree.budget(), bids) { @tips[each.bid.bud].allowance = each.granted }
+  growing = @tips.size
+  for each in energy.share(@tree.budget(), bids) {
+    if each.bid.bud < growing {
+      @tips[each.bid.bud].allowance = each.granted
+    } else if each.granted > 0 {
+      shoot = rivals[each.bid.bud]
+      @tree.wake(shoot.tip)
+      @tips.push(Tip { shoot, allowance: each.granted })
+    }
+  }
+}
+
+// The shoots that sleeping buds would start today. A vine that has lost its leader before finding
+// the light offers the job to its most promising bud.
+fn Plant.stirring_shoots(edit self, scene: Scene, light: Light, canopy: Canopy) -> List<Shoot> {
+  ripe = @leaves.map(leaf => leaf.segment).filter(id => @is_ripe(id))
+  needs_leader =
+    not @tips.any(tip => tip.shoot.is_leader()) and not @arrivals.any(id => @tree.is_living(id))
+  heir = if needs_leader { ripe.max_by(id => @promise(id, light)) } else { none }
+
+  var shoots = List<Shoot>()
+  for id in ripe {
+    if heir == id {
+      shoots.push(Shoot.leader(@origin(id), edit @rng))
+    } else if @rng.chance(stirring_chance * light.at(@stems.end(id)))
+        and @has_elbow_room(id, canopy) {
+      shoots.push(Shoot.side(@origin(id), scene.poles, edit @rng))
+    }
+  }
+
+  shoots
+}
+
+// A good place to lead from is near an opening, and on or near a support.
+fn Plant.promise(self, id: Id, light: Light) -> F64 {
+  light.glow_at(@stems.end(id)) / (1.0 + F64(@spans[id]) / 50.0)
+}
+
+// A bud can only branch from a segment that has stopped moving, or the branch would be left behind.
+fn Plant.is_ripe(self, id: Id) -> Bool {
+  @tree.is_living(id) and @tree.buds[id] is :sleeping and @now - @stems.born(id) > soft_ticks
+}
+
+fn Plant.has_elbow_room(self, id: Id, canopy: Canopy) -> Bool {
+  position = @stems.end(id).pixels()
+  canopy.crowding(position) <= most_crowding
+    and @tips.all(tip => (@stems.end(tip.shoot.tip).pixels() - position).length() > tip_dominance)
+}
+
+// A bud sets out the way that its leaf points. The seed has no leaf, and grows straight up.
+fn Plant.origin(self, bud: Id) -> Origin {
+  heading = @leaves.first_where(leaf => leaf.segment == bud)?.direction else up
+  Origin { bud, position: @stems.end(bud).pixels(), heading, span: @spans[bud] }
 }
 
 fn Plant.middle_of(self, leaf: Leaf) -> Vec {
@@ -102,7 +160,7 @@ fn Plant.light_on_bud(self, id: Id, light: Light, canopy: Canopy) -> Int {
   @light_on(id, @stems.end(id).pixels(), light, canopy)
 }
 
-// Adds a segment to a tip. A tip is finished if it has nowhere to go, has hung too far, or has
+// Adds a segment to a tip. A tip is finished if it has nowhere to go, can grow no longer, or has
 // reached an opening.
 fn Plant.lengthen(edit self, index: Int, scene: Scene, light: Light) {
   edit tip = @tips[index]
@@ -113,9 +171,11 @@ fn Plant.lengthen(edit self, index: Int, scene: Scene, light: Light) {
     has_bud = (tip.shoot.length + 1) % bud_spacing == 0
     id = @tree.sprout(parent, has_bud) else panic("allowances add up to no more than the store")
     tip.allowance -= 1
-    tip.shoot.advance(id, step, scene.room, @now)
-    tip.is_finished =
-      tip.shoot.is_exhausted() or scene.openings.any(opening => opening.area.has(step.to))
+    tip.shoot.advance(id, step, scene.room, light, @now)
+    @spans.push(tip.shoot.span)
+    has_arrived = scene.openings.any(opening => opening.area.has(step.to))
+    if has_arrived { @arrivals.push(id) }
+    tip.is_finished = has_arrived or tip.shoot.is_exhausted()
     if step.is_behind_pole() { @behind_poles.add(id) }
     if has_bud {
       @leaves.push(new_leaf(tip.shoot, step.to, step.heading, light, edit @rng))

@@ -64,8 +64,8 @@ test "with nothing to hold, a shoot droops instead of standing up to the light" 
   )
   plant = grown(Scene { ..setting, seed: each(1..=5) })
   heights = plant.ids().map(id => 2000 - plant.stems.end(id).y)
-  highest = heights.max() else panic("there's a seed")
-  expect 400 < highest < 1500 and heights[39] < highest - 200
+  peak = heights.find_max_by(height => height) else panic("there's a seed")
+  expect 400 < heights[peak] < 1500 and heights[peak..].any(height => height < heights[peak] - 200)
 }
 
 test "a wall holds a shoot up" {
@@ -82,4 +82,31 @@ test "a pole carries a shoot to a skylight that it couldn't reach alone" {
   )
   plant = grown(Scene { ..setting, seed: each(1..=5) })
   expect plant.reaches_an_opening(setting) and plant.behind_poles.size > 10
+}
+
+fn Plant.branch_count(self) -> Int { @tree.buds.count(bud => bud is :awake) }
+
+test "a vine branches more in better light" {
+  dim = grown(Scene { ..under_a_skylight(3), days: 40 })
+  bright = grown(Scene { ..under_a_skylight(100), days: 40 })
+  expect bright.branch_count() >= 3 and bright.branch_count() > dim.branch_count()
+}
+
+test "with energy for one, the better-lit of two tips grows" {
+  setting = under_a_skylight(100)
+  light = Light(setting.room, setting.openings)
+  var plant = Plant(setting)
+
+  // Spend all but four segments' worth, on stems that end far from the skylight and near it.
+  for id in 1..=66 {
+    end = Point { x: if id == 66 { 2500 } else { 300 }, y: 1000 }
+    expect plant.stems.extend(seed, end, 1) and plant.tree.sprout(seed, false) == id
+  }
+
+  plant.tips = [65, 66].map(bud => {
+    Tip { shoot: Shoot.leader(Origin { ..plant.origin(seed), bud }, edit plant.rng) }
+  })
+
+  plant.share_energy(setting, light, Canopy([]))
+  expect plant.tips.map(tip => tip.allowance) == [0, 4]
 }

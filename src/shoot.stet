@@ -9,13 +9,16 @@ import ./room { Point, Room, Vec }
 import ./scene { Pole, Scene }
 import ./stems { Stems }
 import ./tree { Id, Tick }
-import ./twine { Twine, grip, way_to_pole }
+import ./twine { Twine, grip, is_in_reach, way_to_pole }
 
 // In pixels.
 const segment_length = 5.0
 
+// Every so many segments along a shoot, there's a leaf with a sleeping bud beside it.
+pub const bud_spacing = 5
+
 // A segment can bend for this many ticks, unless its shoot finds support first.
-const soft_ticks = 26
+pub const soft_ticks = 26
 
 // The last few segments sweep the tip from side to side, each by up to this many radians.
 const circling_segments = 9
@@ -31,11 +34,14 @@ const tiring_span = 10
 const hanging_span = 23
 const longest_span = 42
 
+// A shoot also gives up after this many segments that brought it no nearer to the light.
+const longest_detour = 60
+
 // How near a wall has to be, in pixels, to hold a stem, and for a circling tip to find it.
 const wall_touch = 8.0
 const wall_reach = 28.0
 
-const up = vec2(0.0, -1.0)
+pub const up = vec2(0.0, -1.0)
 
 // A segment that can still bend. `heading` is the way that it would point without the circling.
 data Joint { id: Id, heading: Vec, born: Tick }
@@ -43,7 +49,10 @@ data Joint { id: Id, heading: Vec, born: Tick }
 pub type Shoot {
   pub readonly tip: Id,
   pub readonly length: Int = 0,  // in segments
-  span: Int = 0,                 // the segments since its last support
+  pub readonly span: Int,        // the segments since its last support
+  full_length: Int?,             // A side shoot stops at this length, but a leader has none.
+  best_glow: F64 = 0.0,
+  detour: Int = 0,  // the segments since it was in its best glow
   heading: Vec,
   wander: F64 = 0.0,       // how sharply it's veering, in radians for each segment
   soft: List<Joint> = [],  // from the oldest to the tip
@@ -59,15 +68,37 @@ pub type StepKind = ahead | turned_aside | twining(Twine)
 
 pub fn Step.is_behind_pole(self) -> Bool { @kind is :twining(twine) and twine.is_behind() }
 
-pub fn Shoot.new(bud: Id, heading: Vec, edit rng: Rng) -> Shoot {
-  Shoot { tip: bud, heading, phase: tau * rng.float() }
+// Where a shoot starts. It carries on the unsupported span of the stem that it grows from.
+pub data Origin { bud: Id, position: Vec, heading: Vec, span: Int }
+
+// A leader is a shoot that goes on for as long as it can.
+pub fn Shoot.leader(origin: Origin, edit rng: Rng) -> Shoot {
+  Shoot {
+    tip: origin.bud,
+    span: min(origin.span, hanging_span),
+    full_length: none,
+    heading: origin.heading,
+    phase: tau * rng.float(),
+  }
 }
+
+// A side shoot is short, and turns away from the pole that its parent is on.
+pub fn Shoot.side(origin: Origin, poles: [Pole], edit rng: Rng) -> Shoot {
+  var shoot = Shoot.leader(origin, edit rng)
+  shoot.full_length = bud_spacing * rng.between(2, 7) + 2
+  shoot.used_poles = poles.filter(pole => is_in_reach(pole, origin.position))
+  shoot
+}
+
+pub fn Shoot.is_leader(self) -> Bool { @full_length is none }
 
 pub fn turned(direction: Vec, radians: F64) -> Vec {
   direction.rotate(vec2(radians.cos(), radians.sin()))
 }
 
-pub fn Shoot.is_exhausted(self) -> Bool { @span >= longest_span }
+pub fn Shoot.is_exhausted(self) -> Bool {
+  @span >= longest_span or @detour >= longest_detour or @full_length == @length
+}
 
 // Moves the soft segments through one tick of drooping and circling.
 pub fn Shoot.sway(edit self, edit stems: Stems, now: Tick) {
@@ -124,7 +155,12 @@ fn Shoot.stiffen(edit self) {
 // The longer the answer, the more sharply it turns.
 fn Shoot.pull(self, end: Point, toward_light: Vec, room: Room, poles: [Pole]) -> Vec {
   if way_to_pole(poles, end.pixels(), toward_light) is some(way) { return way * 2.2 }
-  if room.way_to_wall(end, wall_reach) is some(way) and is_worth_following(way, toward_light) {
+
+  // A side shoot arches out first, or it would only run along the wall beside its parent.
+  may_cling = @is_leader() or @length > hanging_span
+  if may_cling
+      and room.way_to_wall(end, wall_reach) is some(way)
+      and is_worth_following(way, toward_light) {
     along = way.perpendicular()
     forward = along * along.dot(toward_light + up * 0.3).sign()
 
@@ -133,7 +169,10 @@ fn Shoot.pull(self, end: Point, toward_light: Vec, room: Room, poles: [Pole]) ->
   }
 
   tiredness = (F64(@span - tiring_span) / F64(hanging_span - tiring_span)).clamp(0.0, 1.0)
-  (toward_light + up * 0.5).mix(-up * 1.8, tiredness)
+
+  // A tired tip that still points up topples to the side that it leans to.
+  sideways = if @heading.y < 0.0 { 1.2 * @heading.x.sign() } else { 0.5 * toward_light.x }
+  (toward_light + up * 0.5).mix(vec2(sideways, 1.8), tiredness)
 }
 
 // A tip leaves a wall when the light is nearly straight out from it, and leaves a floor sooner.
@@ -180,13 +219,17 @@ fn step_from(end: Point, heading: Vec, kind: StepKind) -> Step {
 }
 
 // Makes the new segment `id` the tip.
-pub fn Shoot.advance(edit self, id: Id, step: Step, room: Room, now: Tick) {
+pub fn Shoot.advance(edit self, id: Id, step: Step, room: Room, light: Light, now: Tick) {
   @tip = id
   @length += 1
   @heading = turned(step.heading, -@swing)
   @soft.push(Joint { id, heading: @heading, born: now })
   @twine = if step.kind is :twining(twine) { twine } else { none }
   if @twine is some(twine) { @used_poles.push_unique(twine.pole) }
+
+  glow = light.glow_at(step.to)
+  @detour = if glow > @best_glow { 0 } else { @detour + 1 }
+  @best_glow = max(@best_glow, glow)
 
   is_held = @twine is not none or room.way_to_wall(step.to, wall_touch) is not none
   @span = if is_held { 0 } else { @span + 1 }

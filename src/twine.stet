@@ -33,17 +33,27 @@ pub fn Twine.next(self, toward_light: Vec) -> Twine? {
   Twine { ..self, along, angle: (@angle + tau / segments_per_turn).floor_mod(tau) }
 }
 
+// How far along the pole its nearest point to `position` is.
+fn nearest_along(pole: Pole, position: Vec) -> F64 {
+  (position - pole.foot).dot(pole.axis).clamp(0.0, pole.length)
+}
+
+fn distance_to(pole: Pole, position: Vec) -> F64 {
+  (pole.foot + pole.axis * nearest_along(pole, position) - position).length()
+}
+
+pub fn is_in_reach(pole: Pole, position: Vec) -> Bool { distance_to(pole, position) <= reach }
+
 // Where a tip at `position` would join the best pole within `distance`. A pole is only worth taking
 // if there's enough of it left, and it leads the right way.
 fn best_within(distance: F64, poles: [Pole], position: Vec, toward_light: Vec) -> Twine? {
   twines = poles.filter_map(pole => {
-    offset = position - pole.foot
-    along = offset.dot(pole.axis).clamp(0.0, pole.length)
+    along = nearest_along(pole, position)
     is_forward = pole.axis.dot(goal(toward_light)) > 0.0
     remaining = if is_forward { pole.length - along } else { along }
-    if (offset - pole.axis * along).length() > distance or remaining < 4.0 * rise { return none }
+    if distance_to(pole, position) > distance or remaining < 4.0 * rise { return none }
 
-    angle = (offset.dot(pole.axis.perpendicular()) / radius).clamp(-1.0, 1.0).asin()
+    angle = ((position - pole.foot).dot(pole.axis.perpendicular()) / radius).clamp(-1.0, 1.0).asin()
     some(Twine { pole, course: if is_forward { pole.axis } else { -pole.axis }, along, angle })
   })
 
