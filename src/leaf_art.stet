@@ -1,8 +1,11 @@
 // Draws the leaves as they unfold and ride on their stems. All lengths are in tenths of a pixel.
+import vectors { vec2 }
 import ./canopy { Leaf }
-import ./plant { Plant }
-import ./room { units_per_pixel }
-import ./timeline { Key, Timeline, last, stages }
+import ./light { beam_length }
+import ./plant { Plant, ticks_per_day }
+import ./room { Point, units_per_pixel }
+import ./timeline { Key, Timeline, go_on, last, stages }
+import ./tree { Tick }
 
 // A heart-shaped bean leaf on its stalk, pointing right. It takes its color from where it's used.
 const drawn_length = 300.0
@@ -23,20 +26,39 @@ const unfolding = [(0, 0.0, 0.0), (1, 0.3, 0.08), (3, 0.72, 0.3), (5, 0.93, 0.85
 const young_color = "#b4e86a"
 const greens = ["#4c9e3c", "#3f8f3d", "#62ae3f", "#378040"]
 
+// A withered leaf turns yellow and then brown, and hangs on for some days before it falls.
+const dying_colors = [(2, "#c4b544"), (5, "#96642f")]
+const days_to_fall = 4
+
+// In pixels for each tick.
+const falling_speed = 9.0
+
 pub fn draw(plant: Plant, timeline: Timeline) -> Text {
   plant.leaves.map(leaf => draw_leaf(leaf, plant, timeline)).join("")
 }
 
 fn draw_leaf(leaf: Leaf, plant: Plant, timeline: Timeline) -> Text {
-  places = plant.stems.moving_ticks([leaf.segment]).map(tick => {
+  var places: List<Key> = plant.stems.moving_ticks([leaf.segment]).map(tick => {
     end = plant.stems.pose_at(leaf.segment, tick).to
     (tick, "{end.x} {end.y}")
   })
 
   born = plant.stems.born(leaf.segment)
   sizes = unfolding.map(((days, length, width)) => (days, scale(leaf, length, width)))
-  scales = stages(born, plant.now, sizes.map(((days, size)) => (days, size[..])))
-  colors = stages(born, plant.now, [(1, young_color), (9, greens[leaf.segment % greens.size])])
+  died = plant.tree.died_at(leaf.segment)
+  var scales = stages(born, died else plant.now, sizes.map(((days, size)) => (days, size[..])))
+  var colors = stages(born, died else plant.now, [
+    (0, young_color),
+    (4, "#86c94f"),
+    (9, greens[leaf.segment % greens.size]),
+  ])
+
+  if plant.tree.withered_at[leaf.segment] is some(withered) {
+    go_on(edit colors, withered, dying_colors)
+    landed = fall(edit places, leaf, withered + days_to_fall * ticks_per_day, plant)
+    go_on(edit scales, landed, [(2, "0 0")])
+  }
+
   degrees = leaf.direction.y.atan2(leaf.direction.x).to_degrees().to_fixed(0)
 
   "<g transform='translate({last(places)})'>{timeline.transform("translate", places)}"
@@ -45,6 +67,21 @@ fn draw_leaf(leaf: Leaf, plant: Plant, timeline: Timeline) -> Text {
     + timeline.transform("scale", scales)
     + timeline.animate("fill", colors)
     + "</use></g></g>\n"
+}
+
+// Adds the leaf's flutter down to whatever is below it. Returns the tick at which it lands.
+fn fall(edit places: List<Key>, leaf: Leaf, start: Tick, plant: Plant) -> Tick {
+  top = plant.stems.end(leaf.segment).pixels()
+  drop = beam_length(plant.stems.room, top, vec2(0.0, 1.0))
+  ticks = (drop / falling_speed).ceil().to_int() else panic("a room is finite")
+  places.push((start, last(places)))
+  for tick in 1..=ticks {
+    drift = 9.0 * (F64(tick) * 0.6).sin() * leaf.direction.x.sign()
+    place = Point.nearest(top + vec2(drift, drop * F64(tick) / F64(ticks)))
+    places.push((start + tick, "{place.x} {place.y}"))
+  }
+
+  start + ticks
 }
 
 // A leaf that points left is flipped, so that its dark half is always the lower one.

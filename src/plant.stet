@@ -8,6 +8,7 @@ import ./scene { Scene }
 import ./shoot { Origin, Shoot, bud_spacing, soft_ticks, turned, up }
 import ./stems { Stems }
 import ./tree { Id, Tick, Tree, seed }
+import ./withering { Withering }
 
 // A tip grows by at most one segment in a tick.
 pub const ticks_per_day = 6
@@ -39,6 +40,7 @@ pub type Plant {
   pub readonly arrivals: List<Id> = [],  // the segments at which shoots reached an opening
   spans: List<Int> = [0],  // for each segment, how many lie between it and the last support
   tips: List<Tip>,
+  withering: Withering,
   rng: Rng,
 }
 
@@ -58,6 +60,7 @@ fn Plant.new(scene: Scene) -> Plant {
     tree: Tree(seed_reserve),
     stems: Stems(scene.room, scene.root),
     tips: [Tip { shoot: first }],
+    withering: Withering(),
     rng,
   }
 }
@@ -65,8 +68,10 @@ fn Plant.new(scene: Scene) -> Plant {
 fn Plant.live_a_day(edit self, scene: Scene, light: Light) {
   living = @leaves.filter(leaf => @tree.is_living(leaf.segment))
   canopy = Canopy(living.map(leaf => @middle_of(leaf)))
-  leaf_light = living.map(leaf => @light_on(leaf.segment, @middle_of(leaf), light, canopy))
-  @tree.gather(leaf_light.sum() * leaf_yield / daylight)
+  leaf_light =
+    living.map(leaf => (leaf.segment, @light_on(leaf.segment, @middle_of(leaf), light, canopy)))
+  @tree.gather(leaf_light.sum(((_, level)) => level) * leaf_yield / daylight)
+  @wither_shaded_branches(leaf_light)
   @share_energy(scene, light, canopy)
 
   for _ in 0..ticks_per_day {
@@ -78,6 +83,12 @@ fn Plant.live_a_day(edit self, scene: Scene, light: Light) {
 
     @tips.retain(tip => not tip.is_finished)
   }
+}
+
+fn Plant.wither_shaded_branches(edit self, leaf_light: [(Id, Int)]) {
+  leaders = @tips.filter(tip => tip.shoot.is_leader()).map(tip => tip.shoot.tip)
+  for base in @withering.pass_day(@tree, leaf_light, leaders) { @tree.wither(base, @now) }
+  @tips.retain(tip => @tree.is_living(tip.shoot.tip))
 }
 
 // Each tip, and each sleeping bud that stirs, asks for a full day's growth. A bud wakes if it gets

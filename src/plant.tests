@@ -110,3 +110,13 @@ test "with energy for one, the better-lit of two tips grows" {
   plant.share_energy(setting, light, Canopy([]))
   expect plant.tips.map(tip => tip.allowance) == [0, 4]
 }
+
+test "a vine that's sealed off from the light withers away" {
+  plant = grown(
+    room_with(
+      `"root": [50, 200], "days": 40, "walls": [{"x": 100, "y": 0, "width": 1, "height": 200}], `
+        + `"openings": [{"x": 110, "y": 0, "width": 40, "height": 10}]`
+    )
+  )
+  expect plant.tree.size() > 30 and plant.ids().filter(id => plant.tree.is_living(id)) == [seed]
+}

@@ -1,7 +1,7 @@
 // Draws the stems as they lengthen, thicken and darken. All lengths are in tenths of a pixel.
-import ./plant { Plant }
+import ./plant { Plant, ticks_per_day }
 import ./room { clearance }
-import ./timeline { Key, Timeline, last, stages }
+import ./timeline { Key, Timeline, go_on, last, stages }
 import ./tree { Id, Tick }
 
 // A stem's color at each age, in days.
@@ -12,6 +12,10 @@ const colors_by_age = [
   (25, "#579639"),
   (45, "#5d8235"),
 ]
+
+// A withered stem dries out, and some days later it crumbles away.
+const drying_colors = [(2, "#9c9440"), (6, "#70563a")]
+const days_to_crumble = 16
 
 // A few segments in a row that look alike, and so are drawn as one path.
 data Piece { ids: List<Id>, widths: List<Key> = [] }
@@ -40,6 +44,7 @@ fn group(paths: Str) -> Text {
 fn is_like_parent(id: Id, plant: Plant) -> Bool {
   parent = plant.tree.parents[id]
   plant.tree.buds[parent] is :absent
+    and plant.tree.withered_at[id] == plant.tree.withered_at[parent]
     and plant.behind_poles.has(id) == plant.behind_poles.has(parent)
 }
 
@@ -96,13 +101,29 @@ fn thicken(edit pieces: [Piece], plant: Plant) {
 fn draw_piece(piece: Piece, plant: Plant, timeline: Timeline) -> Text {
   outlines =
     plant.stems.moving_ticks(piece.ids).map(tick => (tick, outline(piece.ids, plant, tick)))
-  born = plant.stems.born(piece.ids[0])
-  colors = stages(born, plant.now, colors_by_age)
-  "<path d='{last(outlines)}' stroke='{last(colors)}' stroke-width='{last(piece.widths)}'>"
+  first = piece.ids[0]
+  var colors =
+    stages(plant.stems.born(first), plant.tree.died_at(first) else plant.now, colors_by_age)
+  if plant.tree.withered_at[first] is some(withered) { go_on(edit colors, withered, drying_colors) }
+  opacities = fading(first, plant)
+
+  "<path d='{last(outlines)}' stroke='{last(colors)}' stroke-width='{last(piece.widths)}'"
+    + " stroke-opacity='{last(opacities)}'>"
+    + timeline.animate("stroke-opacity", opacities)
     + timeline.animate("d", outlines)
     + timeline.animate("stroke", colors)
     + timeline.animate("stroke-width", piece.widths)
     + "</path>\n"
+}
+
+fn fading(id: Id, plant: Plant) -> List<Key> {
+  var keys: List<Key> = [(0, "1")]
+  if plant.tree.withered_at[id] is some(withered) {
+    crumbling = withered + days_to_crumble * ticks_per_day
+    if crumbling < plant.now { go_on(edit keys, crumbling, [(6, "0")]) }
+  }
+
+  keys
 }
 
 // The path at one tick. Segments that have yet to grow are dots at its end, since every frame of a

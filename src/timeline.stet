@@ -24,6 +24,12 @@ pub fn stages(start: Tick, stop: Tick, values: [(Int, Str)]) -> List<Key> {
   keys
 }
 
+// Adds stages that follow on from where `keys` leave off, each so many days after `start`.
+pub fn go_on(edit keys: List<Key>, start: Tick, values: [(Int, Str)]) {
+  keys.push((start, last(keys)))
+  for (days, value) in values { keys.push((start + days * ticks_per_day, value)) }
+}
+
 pub fn Timeline.end(self) -> Tick { @last_tick + rest_ticks }
 
 pub fn Timeline.animate(self, attribute: Str, keys: [Key]) -> Text {

@@ -64,6 +64,8 @@ pub fn Tree.size(self) -> Size { @parents.size }
 
 pub fn Tree.is_living(self, id: Id) -> Bool { @withered_at[id] is none and @cut_at[id] is none }
 
+pub fn Tree.died_at(self, id: Id) -> Tick? { @withered_at[id] else @cut_at[id] }
+
 // How many segments the store could pay for.
 pub fn Tree.budget(self) -> Size { @stored / segment_cost }
 
@@ -186,7 +188,8 @@ pub fn Tree.wither(edit self, base: Id, now: Tick) {
     @is_living(id) == ((old self).is_living(id) and not is_beyond(@parents, id, base))
   }
 
-  is_dying = @branch(base)
+  is_in_branch = @branch(base)
+  is_dying = List.filled_by(@size(), id => is_in_branch[id] and @is_living(id))
   @withered_at = stamped(@withered_at, is_dying, now)
 }
 

@@ -1,0 +1,40 @@
+// seed - 1 - 2 - 4
+//        |
+//        3 - 5
+fn forked() -> Tree {
+  var tree = Tree.new(100)
+  for parent in [0, 1, 1, 2, 3] { _ = tree.sprout(parent, true) }
+  tree
+}
+
+// What has withered by the twelfth day of the same light.
+fn doomed(leaves: [(Id, Int)], favored: [Id] = []) -> List<Id> {
+  var withering = Withering()
+  for _ in 1..12 {
+    expect withering.pass_day(forked(), leaves, favored).is_empty()
+  }
+
+  withering.pass_day(forked(), leaves, favored)
+}
+
+test "a shaded branch withers from its fork, and the stem that feeds a lit one doesn't" {
+  expect doomed([(1, 5), (2, 5), (4, 900), (3, 100), (5, 210)]) == [3]
+}
+
+test "a branch lives if it has enough light, or nearly as much as any other" {
+  expect doomed([(4, 9000), (5, 211)]).is_empty()
+  expect doomed([(4, 30), (5, 10)]).is_empty()
+}
+
+test "the leader is fed through a dark passage, but nothing outlasts total darkness" {
+  expect doomed([(4, 900), (5, 1)], favored: [5]).is_empty()
+  expect doomed([(4, 0), (5, 0)], favored: [5]) == [1, 2, 3]
+}
+
+test "one good day starts the count again" {
+  var withering = Withering()
+  for day in 1..=23 {
+    expect withering.pass_day(forked(), [(4, 900), (5, if day == 12 { 900 } else { 0 })], [])
+      .is_empty()
+  }
+}
