@@ -55,7 +55,10 @@ fn draw_leaf(leaf: Leaf, plant: Plant, timeline: Timeline) -> Text {
 
   if plant.tree.withered_at[leaf.segment] is some(withered) {
     go_on(edit colors, withered, dying_colors)
-    landed = fall(edit places, leaf, withered + days_to_fall * ticks_per_day, plant)
+  }
+
+  if falling_tick(leaf, plant) is some(start) {
+    landed = fall(edit places, leaf, start, plant)
     go_on(edit scales, landed, [(2, "0 0")])
   }
 
@@ -67,6 +70,13 @@ fn draw_leaf(leaf: Leaf, plant: Plant, timeline: Timeline) -> Text {
     + timeline.transform("scale", scales)
     + timeline.animate("fill", colors)
     + "</use></g></g>\n"
+}
+
+fn falling_tick(leaf: Leaf, plant: Plant) -> Tick? {
+  cut = plant.tree.cut_at[leaf.segment]
+  withered = plant.tree.withered_at[leaf.segment] else return cut
+  dropped = withered + days_to_fall * ticks_per_day
+  if cut is some(tick) { min(tick, dropped) } else { dropped }
 }
 
 // Adds the leaf's flutter down to whatever is below it. Returns the tick at which it lands.

@@ -40,9 +40,19 @@ fn run(options: Options) {
   setting = scene.parse(source) catch e { fail Failure.bad_scene(e.message) }
   light = Light(setting.room, setting.openings)
   vine = plant.grow(setting, light)
+  for cut in vine.cuts { warn_if_fruitless(cut) }
+
   svg = picture.draw(setting, light, vine, options.speed)
   io.save_or_print(options.out?.path(), add => add(svg)) catch e {
     fail Failure.write_failed("{e}")
+  }
+}
+
+fn warn_if_fruitless(cut: plant.Cut) {
+  if cut.segment is none {
+    io.print_error("vine: on day {cut.day}, there was no living stem to prune")
+  } else if cut.woken is none {
+    io.print_error("vine: on day {cut.day}, no bud slept below the cut, so none woke")
   }
 }
 

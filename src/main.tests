@@ -48,3 +48,16 @@ test "--speed sets how long the loop takes" with scenarios {
     expect run_command("cell.json --speed {each("0", "nan", "1e9")}").exit_code == 2
   })
 }
+
+test "a pruning that wakes nothing is reported" with scenarios {
+  with_tool(() => {
+    at_root = `"at": [40, 150]}`
+    prunings = `"prunings": [{"day": 1, ` + at_root + `, {"day": 2, ` + at_root + `, {"day": 3}], `
+    result = run_command("-", input: cell.replace(`"days"`, prunings + `"days"`))
+    expect result.exit_code == 0
+    expect result.stderr.lines() == [
+      "vine: on day 2, no bud slept below the cut, so none woke",
+      "vine: on day 3, there was no living stem to prune",
+    ]
+  })
+}

@@ -34,5 +34,6 @@ pub fn draw(scene: Scene, light: Light, plant: Plant, days_per_second: F64) -> T
   svg.add(backdrop.walls(scene))
   svg.add(leaf_art.draw(plant, timeline))
   svg.add(stems.in_front)
+  svg.add(stem_art.cut_marks(plant, timeline))
   svg + "</svg>\n"
 }

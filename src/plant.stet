@@ -3,8 +3,9 @@ import random { Rng }
 import ./canopy { Canopy, Leaf }
 import ./energy { Bid }
 import ./light { Light }
+import ./pruning { segment_to_cut }
 import ./room { Point, Vec }
-import ./scene { Scene }
+import ./scene { Day, Pruning, Scene }
 import ./shoot { Origin, Shoot, bud_spacing, soft_ticks, turned, up }
 import ./stems { Stems }
 import ./tree { Id, Tick, Tree, seed }
@@ -31,6 +32,10 @@ const most_crowding = 7
 // A shoot that's still growing, and how many more segments it has been given energy for today.
 data Tip { shoot: Shoot, allowance: Int = 0, is_finished: Bool = false }
 
+// What came of a pruning. It has no segment if no stem was alive, and no bud if none slept below
+// it.
+pub data Cut { day: Day, segment: Id?, woken: Id? }
+
 pub type Plant {
   pub readonly tree: Tree,
   pub readonly stems: Stems,
@@ -38,6 +43,7 @@ pub type Plant {
   pub readonly behind_poles: Set<Id> = Set(),
   pub readonly now: Tick = 0,
   pub readonly arrivals: List<Id> = [],  // the segments at which shoots reached an opening
+  pub readonly cuts: List<Cut> = [],
   spans: List<Int> = [0],  // for each segment, how many lie between it and the last support
   tips: List<Tip>,
   withering: Withering,
@@ -46,7 +52,13 @@ pub type Plant {
 
 pub fn grow(scene: Scene, light: Light) -> Plant {
   var plant = Plant(scene)
-  for _ in 1..=scene.days { plant.live_a_day(scene, light) }
+  for day in 1..=scene.days {
+    plant.live_a_day(scene, light)
+    for pruning in scene.prunings {
+      if pruning.day == day { plant.prune(pruning) }
+    }
+  }
+
   plant
 }
 
@@ -85,10 +97,23 @@ fn Plant.live_a_day(edit self, scene: Scene, light: Light) {
   }
 }
 
+// The bud that a cut wakes grows on as a leader.
+fn Plant.prune(edit self, pruning: Pruning) {
+  segment = segment_to_cut(@tree, @stems, pruning.at)
+  woken = if segment is some(id) { @tree.prune(id, @now) } else { none }
+  @cuts.push(Cut { day: pruning.day, segment, woken })
+  @drop_dead_tips()
+  if woken is some(bud) {
+    @tips.push(Tip { shoot: Shoot.leader(@origin(bud), edit @rng) })
+  }
+}
+
+fn Plant.drop_dead_tips(edit self) { @tips.retain(tip => @tree.is_living(tip.shoot.tip)) }
+
 fn Plant.wither_shaded_branches(edit self, leaf_light: [(Id, Int)]) {
   leaders = @tips.filter(tip => tip.shoot.is_leader()).map(tip => tip.shoot.tip)
   for base in @withering.pass_day(@tree, leaf_light, leaders) { @tree.wither(base, @now) }
-  @tips.retain(tip => @tree.is_living(tip.shoot.tip))
+  @drop_dead_tips()
 }
 
 // Each tip, and each sleeping bud that stirs, asks for a full day's growth. A bud wakes if it gets

@@ -120,3 +120,36 @@ test "a vine that's sealed off from the light withers away" {
   )
   expect plant.tree.size() > 30 and plant.ids().filter(id => plant.tree.is_living(id)) == [seed]
 }
+
+// A single stem winds up a pole, six segments a day, with a bud on every fifth.
+fn on_a_pole(days: Int, prunings: Str) -> Plant {
+  grown(
+    room_with(
+      `"root": [150, 200], "poles": [{"from": [150, 200], "to": [150, 0]}], `
+        + `"openings": [{"x": 130, "y": 0, "width": 40, "height": 10}], `
+        + "\"days\": {days}, \"prunings\": {prunings}"
+    )
+  )
+}
+
+test "with no place given, a pruning takes the last third, and the bud below takes over" {
+  plant = on_a_pole(5, `[{"day": 4}]`)
+  expect plant.cuts == [Cut { day: 4, segment: 17, woken: 15 }]
+  expect plant.ids().all(id => plant.tree.is_living(id) == (not 17 <= id <= 24))
+  expect plant.tree.size() == 31 and plant.tree.parents[25] == 15
+}
+
+test "a pruning cuts the stem that's nearest to its place" {
+  plant = on_a_pole(4, `[{"day": 4, "at": [150, 160]}]`)
+  expect plant.cuts[0].segment is some(id) and (plant.stems.end(id).y - 1600).abs() < 80
+  expect plant.cuts[0].woken == 5
+}
+
+test "prunings happen by day, whatever their order, and the seed only has one bud" {
+  plant = on_a_pole(6, `[{"day": 5}, {"day": 4, "at": [150, 200]}, {"day": 2, "at": [150, 200]}]`)
+  expect plant.cuts == [
+    Cut { day: 2, segment: 1, woken: seed },
+    Cut { day: 4, segment: 13, woken: none },
+    Cut { day: 5, segment: none, woken: none },
+  ]
+}

@@ -44,6 +44,7 @@ fn group(paths: Str) -> Text {
 fn is_like_parent(id: Id, plant: Plant) -> Bool {
   parent = plant.tree.parents[id]
   plant.tree.buds[parent] is :absent
+    and plant.tree.cut_at[id] == plant.tree.cut_at[parent]
     and plant.tree.withered_at[id] == plant.tree.withered_at[parent]
     and plant.behind_poles.has(id) == plant.behind_poles.has(parent)
 }
@@ -116,14 +117,33 @@ fn draw_piece(piece: Piece, plant: Plant, timeline: Timeline) -> Text {
     + "</path>\n"
 }
 
+// A stem that's cut off is gone at once, even if it had begun to crumble.
 fn fading(id: Id, plant: Plant) -> List<Key> {
-  var keys: List<Key> = [(0, "1")]
+  var fades = List<(Tick, Tick)>()
+  if plant.tree.cut_at[id] is some(cut) { fades.push((cut, cut + 3)) }
   if plant.tree.withered_at[id] is some(withered) {
     crumbling = withered + days_to_crumble * ticks_per_day
-    if crumbling < plant.now { go_on(edit keys, crumbling, [(6, "0")]) }
+    if crumbling < plant.now { fades.push((crumbling, crumbling + 6 * ticks_per_day)) }
   }
 
-  keys
+  start = fades.map(fade => fade.0).min() else return [(0, "1")]
+  end = fades.map(fade => fade.1).min() else panic("a fade that starts also ends")
+  [(start, "1"), (end, "0")]
+}
+
+// A ring that flashes where each cut is made.
+pub fn cut_marks(plant: Plant, timeline: Timeline) -> Text {
+  var svg = ""
+  for cut in plant.cuts {
+    at = plant.stems.pose(cut.segment else continue).from
+    tick = cut.day * ticks_per_day
+    svg.add("<circle cx='{at.x}' cy='{at.y}' r='0' fill='none' stroke='#fff' stroke-width='0'>")
+    svg.add(timeline.animate("r", [(tick - 2, "0"), (tick + 10, "320")]))
+    svg.add(timeline.animate("stroke-width", [(tick - 2, "0"), (tick, "50"), (tick + 10, "0")]))
+    svg.add("</circle>\n")
+  }
+
+  svg
 }
 
 // The path at one tick. Segments that have yet to grow are dots at its end, since every frame of a

@@ -1,0 +1,21 @@
+// Chooses where the shears fall.
+import ./room { Vec }
+import ./stems { Stems }
+import ./tree { Id, Tree, seed }
+
+// The living segment that's nearest to `at`. With no place given, it's the one that takes the last
+// third off the longest stem. Returns none if no stem is alive.
+pub fn segment_to_cut(tree: Tree, stems: Stems, at: Vec?) -> Id? {
+  living = List.filled_by(tree.size(), id => id).filter(id => id != seed and tree.is_living(id))
+  if at is some(place) {
+    return living.min_by(
+      id => (stems.pose(id).from.pixels().mix(stems.end(id).pixels(), 0.5) - place).length()
+    )
+  }
+
+  var depths = List.filled(tree.size(), 0)
+  for id in living { depths[id] = depths[tree.parents[id]] + 1 }
+  var cut = try living.max_by(id => depths[id])
+  for _ in 1..depths[cut] / 3 { cut = tree.parents[cut] }
+  cut
+}
