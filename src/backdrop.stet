@@ -48,7 +48,7 @@ fn rect(area: Rect, attributes: Str) -> Text {
 
 pub fn far_wall(scene: Scene) -> Text {
   rect(scene.room.bounds.padded(frame_width), "fill='url(#stone)'")
-    + rect(scene.room.bounds, "fill='url(#far)' stroke='#08090c' stroke-width='30'")
+    + rect(scene.room.bounds, "fill='url(#far)'")
 }
 
 // The glow is a stack of faint veils, each over the cells that are brighter than its level.
@@ -103,6 +103,11 @@ pub fn walls(scene: Scene) -> Text {
   var svg = ""
   for wall in scene.room.walls { svg.add(rect(wall, "fill='url(#stone)'")) }
   svg
+}
+
+// A heap of earth over the foot of the stem.
+pub fn soil(scene: Scene) -> Text {
+  "<path d='M{scene.root.x - 210} {scene.root.y + 55}q70 -100 210 -100t210 100z' fill='#4a3323'/>\n"
 }
 
 pub fn openings(scene: Scene) -> Text {

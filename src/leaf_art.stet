@@ -1,7 +1,7 @@
 // Draws the leaves as they unfold and ride on their stems. All lengths are in tenths of a pixel.
 import vectors { vec2 }
 import ./canopy { Leaf }
-import ./light { beam_length }
+import ./light { Light, beam_length }
 import ./plant { Plant, ticks_per_day }
 import ./room { Point, units_per_pixel }
 import ./timeline { Key, Timeline, go_on, last, stages }
@@ -24,7 +24,9 @@ pub const definitions = """
 const unfolding = [(0, 0.0, 0.0), (1, 0.3, 0.08), (3, 0.72, 0.3), (5, 0.93, 0.85), (8, 1.0, 1.0)]
 
 const young_color = "#b4e86a"
-const greens = ["#4c9e3c", "#3f8f3d", "#62ae3f", "#378040"]
+
+// From a leaf in the dark to one in the sun.
+const greens = ["#275f3c", "#2e703e", "#37803e", "#43913d", "#52a13c", "#66b23f", "#7cc043"]
 
 // A withered leaf turns yellow and then brown, and hangs on for some days before it falls.
 const dying_colors = [(2, "#c4b544"), (5, "#96642f")]
@@ -33,11 +35,11 @@ const days_to_fall = 4
 // In pixels for each tick.
 const falling_speed = 9.0
 
-pub fn draw(plant: Plant, timeline: Timeline) -> Text {
-  plant.leaves.map(leaf => draw_leaf(leaf, plant, timeline)).join("")
+pub fn draw(plant: Plant, light: Light, timeline: Timeline) -> Text {
+  plant.leaves.map(leaf => draw_leaf(leaf, plant, light, timeline)).join("")
 }
 
-fn draw_leaf(leaf: Leaf, plant: Plant, timeline: Timeline) -> Text {
+fn draw_leaf(leaf: Leaf, plant: Plant, light: Light, timeline: Timeline) -> Text {
   var places: List<Key> = plant.stems.moving_ticks([leaf.segment]).map(tick => {
     end = plant.stems.pose_at(leaf.segment, tick).to
     (tick, "{end.x} {end.y}")
@@ -49,8 +51,8 @@ fn draw_leaf(leaf: Leaf, plant: Plant, timeline: Timeline) -> Text {
   var scales = stages(born, died else plant.now, sizes.map(((days, size)) => (days, size[..])))
   var colors = stages(born, died else plant.now, [
     (0, young_color),
-    (4, "#86c94f"),
-    (9, greens[leaf.segment % greens.size]),
+    (3, "#86c94f"),
+    (7, green(leaf, plant, light)),
   ])
 
   if plant.tree.withered_at[leaf.segment] is some(withered) {
@@ -70,6 +72,11 @@ fn draw_leaf(leaf: Leaf, plant: Plant, timeline: Timeline) -> Text {
     + timeline.transform("scale", scales)
     + timeline.animate("fill", colors)
     + "</use></g></g>\n"
+}
+
+// Neighbors differ a little, so that one leaf stands out from the next.
+fn green(leaf: Leaf, plant: Plant, light: Light) -> Str {
+  greens[(4.5 * light.at(plant.stems.end(leaf.segment))).to_int_clamped(0, 4) + leaf.segment % 3]
 }
 
 fn falling_tick(leaf: Leaf, plant: Plant) -> Tick? {

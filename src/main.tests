@@ -61,3 +61,12 @@ test "a pruning that wakes nothing is reported" with scenarios {
     ]
   })
 }
+
+test "a vine only flowers in good light" with scenarios {
+  with_tool(() => {
+    longer = cell.replace(`"days": 6`, `"days": 30`)
+    dim = longer.replace(`"height": 10}`, `"height": 10, "brightness": 30}`)
+    expect run_command("-", input: longer).stdout.contains("<use href='#flower'")
+    expect not run_command("-", input: dim).stdout.contains("<use href='#flower'")
+  })
+}
