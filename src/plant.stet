@@ -49,6 +49,8 @@ pub type Plant {
   withering: Withering,
   rng: Rng,
 }
+  // Every segment in the picture is one that the tree has paid for.
+  claim @stems.tracks.size == @tree.size()
 
 pub fn grow(scene: Scene, light: Light) -> Plant {
   var plant = Plant(scene)
