@@ -107,14 +107,24 @@ pub fn Light.glow_at(self, point: Point) -> F64 { @glow(point.x / cell_size, poi
 pub fn Light.at(self, point: Point) -> F64 {
   var total = @glow_at(point)
   for opening in @openings {
-    back = -opening.sun
-    if crossing(opening.area, point.pixels(), back) is some((to_opening, _))
-        and to_opening <= beam_length(@room, point.pixels(), back) {
-      total += beam_strength * opening.brightness
-    }
+    if is_in_sunbeam(point, opening, @room) { total += beam_strength * opening.brightness }
   }
 
   total
+}
+
+fn is_in_sunbeam(point: Point, opening: Opening, room: Room) -> Bool {
+  start = point.pixels()
+  back = -opening.sun
+  (to_opening, _) = crossing(opening.area, start, back) else return false
+
+  // Every leaf asks this every day, so most walls are ruled out by a quicker test first.
+  near_ray = Rect.around(point, Point.nearest(start + back * to_opening)).padded(1)
+  not room.walls.any(
+    wall => wall.overlaps(near_ray)
+      and crossing(wall, start, back) is some((entry, _))
+      and entry < to_opening
+  )
 }
 
 // The way that the glow comes from, as a unit vector. It's straight up where there's nothing to
