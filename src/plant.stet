@@ -8,24 +8,24 @@ import ./room { Point, Vec }
 import ./scene { Day, Pruning, Scene }
 import ./shoot { Origin, Shoot, bud_spacing, soft_ticks, turned, up }
 import ./stems { Stems }
-import ./tree { Id, Tick, Tree, seed }
+import ./tree { Id, Tick, Tree, seed, segment_cost }
 import ./withering { Withering }
 
 // A tip grows by at most one segment in a tick.
 pub const ticks_per_day = 6
 
 // The energy that a seed starts with.
-pub const seed_reserve = 700
+pub const seed_reserve = 1200
 
 // What one unshaded leaf gathers in a day of ordinary daylight.
-const leaf_yield = 20
+const leaf_yield = 9
 
 // Light is counted in whole parts, of which ordinary daylight has this many.
 const daylight = 1000
 
 // A sleeping bud stirs, and asks for energy, with this chance in a day of ordinary daylight. It has
 // to be this many pixels from every growing tip, and have no more than this many leaves around it.
-const stirring_chance = 0.09
+const stirring_chance = 0.2
 const tip_dominance = 50.0
 const most_crowding = 7
 
@@ -84,9 +84,10 @@ fn Plant.live_a_day(edit self, scene: Scene, light: Light) {
   canopy = Canopy(living.map(leaf => @middle_of(leaf)))
   leaf_light =
     living.map(leaf => (leaf.segment, @light_on(leaf.segment, @middle_of(leaf), light, canopy)))
-  @tree.gather(leaf_light.sum(((_, level)) => level) * leaf_yield / daylight)
+  income = leaf_light.sum(((_, level)) => level) * leaf_yield / daylight
+  @tree.gather(income)
   @wither_shaded_branches(leaf_light)
-  @share_energy(scene, light, canopy)
+  @share_energy(ration(income, @tree.budget()), scene, light, canopy)
 
   for _ in 0..ticks_per_day {
     @now += 1
@@ -118,9 +119,17 @@ fn Plant.wither_shaded_branches(edit self, leaf_light: [(Id, Int)]) {
   @drop_dead_tips()
 }
 
+// How many segments the buds share today. It's what the day's income buys, and on a lean day the
+// store tops that up to enough for one tip.
+fn ration(income: Size, affordable: Size) -> Size {
+  claim result <= affordable
+
+  min(max(income / segment_cost, ticks_per_day), affordable)
+}
+
 // Each tip, and each sleeping bud that stirs, asks for a full day's growth. A bud wakes if it gets
 // any. What's given stays in the store until it's spent.
-fn Plant.share_energy(edit self, scene: Scene, light: Light, canopy: Canopy) {
+fn Plant.share_energy(edit self, budget: Size, scene: Scene, light: Light, canopy: Canopy) {
   var rivals = @tips.map(tip => tip.shoot)
   rivals.append(@stirring_shoots(scene, light, canopy))
   bids = List.filled_by(rivals.size, bud => {
@@ -128,7 +137,7 @@ fn Plant.share_energy(edit self, scene: Scene, light: Light, canopy: Canopy) {
   })
 
   growing = @tips.size
-  for each in energy.share(@tree.budget(), bids) {
+  for each in energy.share(budget, bids) {
     if each.bid.bud < growing {
       @tips[each.bid.bud].allowance = each.granted
     } else if each.granted > 0 {

@@ -13,7 +13,7 @@ fn Plant.reaches_an_opening(self, setting: Scene) -> Bool {
 
 test "in the dark, a vine spends its seed's reserve and no more" {
   plant = grown(room_with(`"root": [150, 200], "days": 30`))
-  expect plant.tree.received == seed_reserve and plant.tree.size() - 1 <= 70
+  expect plant.tree.received == seed_reserve and plant.tree.size() - 1 <= 120
   expect plant.tree.size() > 30
 }
 
@@ -97,17 +97,17 @@ test "with energy for one, the better-lit of two tips grows" {
   light = Light(setting.room, setting.openings)
   var plant = Plant(setting)
 
-  // Spend all but four segments' worth, on stems that end far from the skylight and near it.
-  for id in 1..=66 {
-    end = Point { x: if id == 66 { 2500 } else { 300 }, y: 1000 }
+  // One stem ends far from the skylight, and one near it.
+  for id in 1..=2 {
+    end = Point { x: if id == 2 { 2500 } else { 300 }, y: 1000 }
     expect plant.stems.extend(seed, end, 1) and plant.tree.sprout(seed, false) == id
   }
 
-  plant.tips = [65, 66].map(bud => {
+  plant.tips = [1, 2].map(bud => {
     Tip { shoot: Shoot.leader(Origin { ..plant.origin(seed), bud }, edit plant.rng) }
   })
 
-  plant.share_energy(setting, light, Canopy([]))
+  plant.share_energy(4, setting, light, Canopy([]))
   expect plant.tips.map(tip => tip.allowance) == [0, 4]
 }
 
@@ -152,4 +152,8 @@ test "prunings happen by day, whatever their order, and the seed only has one bu
     Cut { day: 4, segment: 13, woken: none },
     Cut { day: 5, segment: none, woken: none },
   ]
+}
+
+test "the buds share the day's income, and the store carries one tip through lean days" {
+  expect ration(259, 100) == 25 and ration(0, 100) == 6 and ration(15, 2) == 2
 }
