@@ -157,3 +157,11 @@ test "prunings happen by day, whatever their order, and the seed only has one bu
 test "the buds share the day's income, and the store carries one tip through lean days" {
   expect ration(259, 100) == 25 and ration(0, 100) == 6 and ration(15, 2) == 2
 }
+
+test "a shoot that has fallen runs along the floor until it finds a pole" {
+  setting = room_with(
+    `"root": [150, 200], "days": 30, "openings": [{"x": 0, "y": 0, "width": 300, "height": 10}], `
+      + `"poles": [{"from": [10, 200], "to": [40, 0]}, {"from": [290, 200], "to": [260, 0]}]`
+  )
+  expect grown(Scene { ..setting, seed: each(1..=5) }).reaches_an_opening(setting)
+}

@@ -52,7 +52,7 @@ pub type Shoot {
   pub readonly span: Int,        // the segments since its last support
   full_length: Int?,             // A side shoot stops at this length, but a leader has none.
   best_glow: F64 = 0.0,
-  detour: Int = 0,  // the segments since it was in its best glow
+  detour: Int = 0,  // the segments since it was on a pole or in its best glow
   heading: Vec,
   wander: F64 = 0.0,       // how sharply it's veering, in radians for each segment
   soft: List<Joint> = [],  // from the oldest to the tip
@@ -160,24 +160,30 @@ fn Shoot.pull(self, end: Point, toward_light: Vec, room: Room, poles: [Pole]) ->
   may_cling = @is_leader() or @length > hanging_span
   if may_cling
       and room.way_to_wall(end, wall_reach) is some(way)
-      and is_worth_following(way, toward_light) {
-    along = way.perpendicular()
-    forward = along * along.dot(toward_light + up * 0.3).sign()
-
+      and @way_along_wall(way, toward_light) is some(forward) {
     // The circling goes on, so the stem crosses the wall in scallops.
     return forward * 2.2 + way * (0.9 + 1.6 * @phase.sin())
   }
 
   tiredness = (F64(@span - tiring_span) / F64(hanging_span - tiring_span)).clamp(0.0, 1.0)
 
-  // A tired tip that still points up topples to the side that it leans to.
-  sideways = if @heading.y < 0.0 { 1.2 * @heading.x.sign() } else { 0.5 * toward_light.x }
+  // A tired tip topples to the side that it leans to.
+  sideways = @heading.x.sign() * if @heading.y < 0.0 { 1.2 } else { 0.4 }
   (toward_light + up * 0.5).mix(vec2(sideways, 1.8), tiredness)
 }
 
-// A tip leaves a wall when the light is nearly straight out from it, and leaves a floor sooner.
-fn is_worth_following(way_to_wall: Vec, toward_light: Vec) -> Bool {
-  toward_light.dot(way_to_wall) > if way_to_wall.y > 0.9 { -0.3 } else { -0.8 }
+// Which way the tip follows a wall. It lets go when the light is nearly straight out from the wall,
+// and leaves a floor sooner.
+fn Shoot.way_along_wall(self, way_to_wall: Vec, toward_light: Vec) -> Vec? {
+  along = way_to_wall.perpendicular()
+  is_floor = way_to_wall.y > 0.9
+  if toward_light.dot(way_to_wall) > if is_floor { -0.3 } else { -0.8 } {
+    return along * along.dot(toward_light + up * 0.3).sign()
+  }
+
+  // One that has fallen back to the floor runs on in search of support, instead of trying the same
+  // spot again.
+  if is_floor and @detour > 5 { along * along.dot(@heading).sign() } else { none }
 }
 
 // The steps that the tip would take from `end`, best first: on around its pole, straight ahead, or
@@ -228,7 +234,7 @@ pub fn Shoot.advance(edit self, id: Id, step: Step, room: Room, light: Light, no
   if @twine is some(twine) { @used_poles.push_unique(twine.pole) }
 
   glow = light.glow_at(step.to)
-  @detour = if glow > @best_glow { 0 } else { @detour + 1 }
+  @detour = if glow > @best_glow or @twine is not none { 0 } else { @detour + 1 }
   @best_glow = max(@best_glow, glow)
 
   is_held = @twine is not none or room.way_to_wall(step.to, wall_touch) is not none
