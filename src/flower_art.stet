@@ -3,6 +3,7 @@
 import ./canopy { Leaf }
 import ./light { Light }
 import ./plant { Plant, ticks_per_day }
+import ./room { Point }
 import ./timeline { Key, Timeline, go_on, last }
 
 pub const definitions = """
@@ -25,7 +26,9 @@ const days_to_flower = 7
 pub fn draw(plant: Plant, light: Light, timeline: Timeline) -> Text {
   var svg = ""
   for i, leaf in plant.leaves {
-    if i % 3 == 0 and light.at(plant.stems.end(leaf.segment)) >= flowering_light {
+    at = plant.stems.end(leaf.segment)
+    is_in_the_open = plant.stems.room.is_clear_at(Point.nearest(at.pixels() - leaf.direction * 8.0))
+    if i % 3 == 0 and is_in_the_open and light.at(at) >= flowering_light {
       svg.add(draw_flowers(leaf, plant, timeline))
     }
   }
