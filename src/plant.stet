@@ -220,7 +220,10 @@ fn Plant.lengthen(edit self, index: Int, scene: Scene, light: Light) {
     tip.allowance -= 1
     tip.shoot.advance(id, step, scene.room, light, @now)
     @spans.push(tip.shoot.span)
-    has_arrived = scene.openings.any(opening => opening.area.has(step.to))
+
+    // A shoot needs leaves before it stops, or a vine that's planted at an opening would starve.
+    has_arrived = tip.shoot.length > 2 * bud_spacing
+      and scene.openings.any(opening => opening.area.has(step.to))
     if has_arrived { @arrivals.push(id) }
     tip.is_finished = has_arrived or tip.shoot.is_exhausted()
     if step.is_behind_pole() { @behind_poles.add(id) }

@@ -165,3 +165,12 @@ test "a shoot that has fallen runs along the floor until it finds a pole" {
   )
   expect grown(Scene { ..setting, seed: each(1..=5) }).reaches_an_opening(setting)
 }
+
+test "a vine that's planted in front of an opening thrives" {
+  plant = grown(
+    room_with(
+      `"root": [150, 200], "days": 40, "openings": [{"x": 100, "y": 100, "width": 100, "height": 100}]`
+    )
+  )
+  expect plant.leaves.count(leaf => plant.tree.is_living(leaf.segment)) >= 5
+}
