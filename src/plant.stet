@@ -51,8 +51,12 @@ pub type Plant {
 }
   // Every segment in the picture is one that the tree has paid for.
   claim @stems.tracks.size == @tree.size()
+  claim every method { @stems.room == old @stems.room }
 
 pub fn grow(scene: Scene, light: Light) -> Plant {
+  // The walls that the stems keep clear of are the scene's.
+  claim result.stems.room == scene.room
+
   var plant = Plant(scene)
   for day in 1..=scene.days {
     plant.live_a_day(scene, light)
