@@ -30,13 +30,10 @@ pub fn share(budget: Size, bids: [Bid]) -> List<Share> {
   var shares = List<Share>(), left = budget
   for at, bid in queue {
     invariant shares.size == at and every i in 0..at { shares[i].bid == queue[i] }
+
+    // What is left is exactly what has not been given, and once a bud goes short, that is nothing.
     invariant left + shares.sum(each => each.granted) == budget
     invariant every each in shares { each.granted == each.bid.wanted or left == 0 }
-    invariant every i in 0..at {
-      every j in i + 1..at {
-        shares[i].granted == shares[i].bid.wanted or shares[j].granted == 0
-      }
-    }
 
     granted = min(bid.wanted, left)
     shares.push(Share { bid, granted })

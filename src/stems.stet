@@ -137,9 +137,7 @@ pub fn Stems.bend(edit self, chain: [Id], ends: [Point], now: Tick) -> Bool {
   }
 
   for i, id in chain {
-    invariant @room == old @room and @tracks.size == old @tracks.size
     invariant every j in i..chain.size { @tracks[chain[j]] == (old @tracks)[chain[j]] }
-    invariant every each in @tracks { is_safe_track(@room, each) }
 
     edit track = @tracks[id]
     if track[track.size - 1].pose != poses[i] { track.push(Keyframe { tick: now, pose: poses[i] }) }

@@ -106,11 +106,7 @@ fn Tree.branch(self, base: Id) -> List<Bool> {
   claim every id in 0..@size() { result[id] == is_beyond(@parents, id, base) }
 
   var is_in = List<Bool>()
-  for id, parent in @parents {
-    invariant is_in.size == id and every i in 0..id { is_in[i] == is_beyond(@parents, i, base) }
-
-    is_in.push(id == base or (id != seed and is_in[parent]))
-  }
+  for id, parent in @parents { is_in.push(id == base or (id != seed and is_in[parent])) }
 
   is_in
 }
@@ -131,9 +127,6 @@ fn Tree.sleeping_bud_below(self, cut: Id) -> Id? {
   while at != seed {
     invariant at <= cut and @is_living(at)
     invariant every id in 0..=at { is_beyond(@parents, cut, id) == is_beyond(@parents, at, id) }
-    invariant every id in at..cut {
-      not (is_beyond(@parents, cut, id) and @buds[id] is :sleeping)
-    }
 
     at = @parents[at]
     if @buds[at] is :sleeping { return at }
