@@ -1,3 +1,4 @@
+import ./generated { Features, Spot }
 import ./scene
 
 // A room of 300 by 200 pixels with these other fields.
@@ -173,4 +174,122 @@ test "a vine that's planted in front of an opening thrives" {
     )
   )
   expect plant.leaves.count(leaf => plant.tree.is_living(leaf.segment)) >= 5
+}
+
+// What follows is a slow, plain model of a day. It has its own copies of the numbers in NOTES.md,
+// and shares no code with the plant's for shade, income or shares.
+
+fn Plant.is_on_the_vine(self, id: Id) -> Bool {
+  @tree.cut_at[id] is none and @tree.withered_at[id] is none
+}
+
+// The segment and the middle of each leaf that hasn't been cut off or withered.
+fn Plant.green_leaves(self) -> List<(Id, Vec)> {
+  @leaves.filter(leaf => @is_on_the_vine(leaf.segment)).map(leaf => {
+    (leaf.segment, @stems.end(leaf.segment).pixels() + leaf.direction * (leaf.length / 2.0))
+  })
+}
+
+// In thousandths of daylight.
+fn plain_light(light: Light, stem: Point, position: Vec, leaves: [(Id, Vec)]) -> Int {
+  toward = light.source_direction(stem)
+  in_the_way = leaves.count(((_, middle)) => {
+    offset = middle - position
+    0.0 < offset.dot(toward) < 80.0 and offset.cross(toward).abs() < 11.0
+  })
+
+  (1000.0 * (light.at(stem) * 0.6.powi(in_the_way))).round().to_int() else panic("light is finite")
+}
+
+// The first segment on the way down from `id` that's among the `count` oldest.
+fn Plant.oldest_below(self, id: Id, count: Int) -> Id {
+  var at = id
+  while at >= count { at = @tree.parents[at] }
+  at
+}
+
+// Lives a day, and compares it with the model's. Returns true if one bud grew and another had to go
+// without.
+fn Plant.live_a_checked_day(edit self, setting: Scene, light: Light) -> Bool {
+  var dawn = copy self
+  @live_a_day(setting, light)
+
+  leaves = dawn.green_leaves()
+  leaf_light =
+    leaves.map(((id, middle)) => (id, plain_light(light, dawn.stems.end(id), middle, leaves)))
+  income = leaf_light.sum(((_, level)) => level) * 9 / 1000
+  expect @tree.received == dawn.tree.received + income
+
+  // The plant's own code says which branches wither and which buds stir, but by the model's light.
+  leaders = dawn.tips.filter(tip => tip.shoot.is_leader()).map(tip => tip.shoot.tip)
+  for base in dawn.withering.pass_day(dawn.tree, leaf_light, leaders) {
+    dawn.tree.wither(base, dawn.now)
+  }
+
+  expect @tree.withered_at[..dawn.tree.size()] == dawn.tree.withered_at
+  dawn.tips = dawn.tips.filter(tip => dawn.is_on_the_vine(tip.shoot.tip))
+  stirring = dawn.stirring_shoots(setting, light, Canopy(leaves.map(((_, middle)) => middle)))
+  rivals = dawn.tips.map(tip => tip.shoot.tip) + stirring.map(shoot => shoot.tip)
+  queue = rivals.sorted_by(id => {
+    -plain_light(light, dawn.stems.end(id), dawn.stems.end(id).pixels(), leaves)
+  })
+
+  var left = min(max(income / 10, 6), (dawn.tree.stored + income) / 10)
+  var shares = Map<Id, Int>()
+  for id in queue {
+    shares.get_or_insert(id, 0) += min(left, 6)
+    left -= min(left, 6)
+  }
+
+  @expect_growth_by(shares, dawn, stirring.map(shoot => shoot.tip))
+  shares.any((_, share) => share > 0) and shares.any((_, share) => share == 0)
+}
+
+// Each bud has grown by its share since dawn, or by less if its shoot has stopped for good. A bud
+// that stirred has woken if it had a share, and no other has.
+fn Plant.expect_growth_by(self, shares: Map<Id, Int>, dawn: Plant, stirred: [Id]) {
+  old_size = dawn.tree.size()
+  sources = @ids()[old_size..].map(id => @oldest_below(id, old_size))
+  still_growing = @tips.map(tip => @oldest_below(tip.shoot.tip, old_size))
+  expect sources.all(id => shares.has(id)) and still_growing.all(id => shares.has(id))
+
+  for id, share in shares {
+    growth = sources.count(source => source == id)
+    expect growth == share or (growth < share and not still_growing.has(id))
+  }
+
+  for id in 0..old_size {
+    has_woken = stirred.has(id) and shares.get(id) != 0
+    expect @tree.buds[id] == if has_woken { :awake } else { dawn.tree.buds[id] }
+  }
+}
+
+// Returns the number of days on which the buds really had to compete.
+fn grow_beside_the_model(setting: Scene) -> Int {
+  light = Light(setting.room, setting.openings)
+  var plant = Plant(setting), contested_days = 0
+  for day in 1..=setting.days {
+    if plant.live_a_checked_day(setting, light) { contested_days += 1 }
+    for pruning in setting.prunings.filter(each => each.day == day) { plant.prune(pruning) }
+  }
+
+  whole = grow(setting, light)
+  expect whole.tree == plant.tree and whole.stems == plant.stems and whole.cuts == plant.cuts
+  contested_days
+}
+
+const dungeon: [u8] = embed "../scenes/dungeon.json"
+
+test "in the dungeon, each day's income and growth are the model's" {
+  set_time_limit(120s)
+  expect grow_beside_the_model(Scene { ..scene.parse(dungeon), seed: each(1..=3) }) >= 10
+}
+
+test "in any room, each day's income and growth are the model's" (
+  root: Spot,
+  features: Features,
+  seed_number: Int,
+) {
+  set_time_limit(120s)
+  _ = grow_beside_the_model(generated.room(root, features, seed_number) else return)
 }
