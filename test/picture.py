@@ -11,6 +11,13 @@ from replay import TICKS_PER_DAY, Picture
 
 SCENES = os.path.join(os.path.dirname(os.path.abspath(__file__)), "..", "scenes")
 
+# In ticks: how long a cut stem takes to fade, and when a withered one drops its leaves and crumbles.
+CUT_FADE = 3
+LEAF_FALL = 4 * TICKS_PER_DAY
+CRUMBLING = 16 * TICKS_PER_DAY
+
+FLOWERING = 7 * TICKS_PER_DAY  # a segment's age when its flower starts to open
+
 
 def check_animations(picture):
     animations = [element for element in picture.svg.iter() if element.get("keyTimes")]
@@ -62,18 +69,99 @@ def holds(parent, index, stem):
 
 
 def check_one_piece(picture):
-    """Each stem starts at the root, or on an older stem, for as long as it can be seen."""
+    """Each stem starts at the root, or on an older stem, for as long as it can be seen.
+
+    Returns the stems that hold each one. There's more than one only where two lie on the same spot.
+    """
     root = picture.stems[0].points(0)[0]
     assert all(abs(found - asked) <= 5 for found, asked in zip(root, picture.scene["root"]))
 
-    stems_at = collections.defaultdict(list)
+    stems_at, parents = collections.defaultdict(list), {}
     for stem in picture.stems:
         start, *ends = stem.points(picture.end)
         is_rooted = all(stem.points(tick)[0] == root for tick in stem.outline.ticks)
-        is_held = any(holds(parent, index, stem) for parent, index in stems_at[start])
-        assert is_rooted or is_held, f"the stem at {start} comes loose"
+        parents[stem] = [parent for parent, index in stems_at[start] if holds(parent, index, stem)]
+        assert is_rooted or parents[stem], f"the stem at {start} comes loose"
         for index, end in enumerate(ends, 1):
             stems_at[end].append((stem, index))
+    return parents
+
+
+def check_cuts(picture, parents):
+    """A cut takes the stem that starts at its mark, and no stem goes unless it's cut or withered.
+
+    That all beyond it goes too follows from check_one_piece.
+    """
+    marks = collections.Counter(cut.tick for cut in picture.cuts)
+    asked = collections.Counter(each["day"] * TICKS_PER_DAY for each in picture.scene.get("prunings", []))
+    assert not marks - asked, "a cut that nobody asked for"
+    for tick in asked - marks:
+        is_alive = [stem.born <= tick < min(stem.withered, stem.gone - CUT_FADE) for stem in picture.stems]
+        assert not any(is_alive), "a pruning is skipped"
+
+    taken = set()
+    for cut in picture.cuts:
+        # A mark is partway along a path if another cut, lower down, follows on the same day.
+        at_mark = [stem for stem in picture.stems if cut.place in stem.points(cut.tick)[:-1]]
+        gone = [stem for stem in at_mark if stem.is_visible(cut.tick) and stem.gone == cut.tick + CUT_FADE]
+        assert gone, f"the cut at {cut.place} takes nothing"
+        taken.update(stem for stem in gone if stem.points(cut.tick)[0] == cut.place)
+
+    for stem in picture.stems:
+        if stem in taken or any(parent in taken and parent.gone == stem.gone for parent in parents[stem]):
+            taken.add(stem)
+            assert stem.opacity.at(min(stem.gone - CUT_FADE, stem.withered)) == [1], "a stem fades early"
+        elif stem.withered + CRUMBLING < picture.scene["days"] * TICKS_PER_DAY:
+            assert stem.opacity.at(stem.withered + CRUMBLING) == [1] and stem.gone < picture.end
+        else:
+            assert stem.gone == math.inf, "a stem goes, though it wasn't cut"
+
+
+def stem_under(picture, ornament, born, tick):
+    """The stem whose last segment grew at `born`, and whose end carries `ornament` at `tick`."""
+    stems = [stem for stem in picture.stems if stem.finished == born]
+    [stem] = [stem for stem in stems if stem.points(tick)[-1] == ornament.place(tick)]
+    return stem
+
+
+def check_leaves(picture):
+    """A leaf rides on its stem, and never shrinks, until that's cut or withers. Then it falls."""
+    for leaf in picture.leaves:
+        if not any(length for length, _ in leaf.scale.values):
+            continue  # It never had time to unfold.
+
+        born = leaf.scale.ticks[1]
+        stem = stem_under(picture, leaf, born, born)
+        falls = min(stem.gone - CUT_FADE, stem.withered + LEAF_FALL, picture.end)
+        keys = {born, falls, *stem.outline.ticks, *leaf.translation.ticks, *leaf.scale.ticks}
+        ticks = sorted(tick for tick in keys if born <= tick <= falls)
+        assert all(math.dist(leaf.place(tick), stem.points(tick)[-1]) < 1e-6 for tick in ticks), "a leaf drifts"
+        sizes = [leaf.size(tick) for tick in ticks]
+        assert sizes == sorted(sizes), "a leaf shrinks while it's on the vine"
+        check_fall(picture, leaf, falls)
+
+
+def check_fall(picture, leaf, tick):
+    scene = picture.scene
+    x, y = leaf.place(tick)
+    below = [wall for wall in scene["walls"] if wall["x"] <= x <= wall["x"] + wall["width"] and wall["y"] > y]
+    ground = min([wall["y"] for wall in below] + [scene["height"]])
+    while tick < picture.end and leaf.place(tick)[1] != ground:
+        assert leaf.place(tick)[1] + 4 < leaf.place(tick + 1)[1] <= ground, "a leaf hangs in the air"
+        tick += 1
+    if tick < picture.end:
+        assert leaf.size(min(tick + 2 * TICKS_PER_DAY, picture.end)) == 0, "a fallen leaf stays"
+
+
+def check_flowers(picture):
+    """A flower is on a stem, and closes within a day of that stem's death."""
+    for flower in picture.flowers:
+        opens = flower.scale.ticks[1]
+        stem = stem_under(picture, flower, opens - FLOWERING, opens)
+        died = min(stem.gone - CUT_FADE, stem.withered)
+        assert opens < died, "a flower opens on a dead stem"
+        size = flower.size(min(died + TICKS_PER_DAY, picture.end))
+        assert size == (1 if died == math.inf else 0), "a flower outlasts its stem"
 
 
 def check_cut_to_the_ground(scene):
@@ -92,8 +180,10 @@ def check(scene):
         assert not any(stem.is_visible(0) for stem in picture.stems)
         check_animations(picture)
         check_walls(picture)
-        check_one_piece(picture)
-    except AssertionError:
+        check_cuts(picture, check_one_piece(picture))
+        check_leaves(picture)
+        check_flowers(picture)
+    except Exception:
         print("In this scene:", json.dumps(scene))
         raise
     return picture
@@ -140,3 +230,7 @@ for name in sorted(os.listdir(SCENES)):
 
 pictures = [check(generated_room(seed)) for seed in range(60)]
 assert sum(len(picture.stems) for picture in pictures) > 3000, "the rooms have real vines in them"
+assert sum(len(picture.cuts) for picture in pictures) > 80
+assert sum(len(picture.leaves) for picture in pictures) > 2000
+assert sum(len(picture.flowers) for picture in pictures) > 200
+assert sum(stem.withered < math.inf for picture in pictures for stem in picture.stems) > 100

@@ -1,17 +1,20 @@
 # Reads the built program's SVG as a viewer would. Lengths are in pixels, and times are in ticks.
 import bisect
 import json
+import math
 import os
+import re
 import subprocess
 import xml.etree.ElementTree as xml
 
 SVG = "{http://www.w3.org/2000/svg}"
 TICKS_PER_DAY = 6
 REST_TICKS = 60
+DRYING_COLOR = "#9c9440"
 
 
 def numbers(value):
-    return [float(word) for word in value.replace("M", "").replace("l", " ").split()]
+    return [float(word) for word in re.findall(r"-?[0-9.]+", value)]
 
 
 class Attribute:
@@ -43,6 +46,17 @@ class Stem:
         self.opacity = Attribute(path, "stroke-opacity", end)
         self.born = next(tick for tick, [width] in zip(self.width.ticks, self.width.values) if width)
         self.size = len(self.outline.values[0]) // 2 - 1
+        frames = zip(self.outline.ticks, self.outline.values)
+        self.finished = next(tick for tick, outline in frames if any(outline[-2:]))
+
+        # Both are infinite if it never happens. A stem takes its drying color two days after it withers.
+        keys = zip(self.opacity.ticks, self.opacity.values)
+        self.gone = next((tick for tick, [opacity] in keys if opacity == 0), math.inf)
+        self.withered = math.inf
+        for animation in path.findall(SVG + "animate[@attributeName='stroke']"):
+            for time, color in zip(animation.get("keyTimes").split(";"), animation.get("values").split(";")):
+                if color == DRYING_COLOR:
+                    self.withered = round(float(time) * end) - 2 * TICKS_PER_DAY
 
     def is_visible(self, tick):
         return self.width.at(tick)[0] > 0 and self.opacity.at(tick)[0] > 0
@@ -56,6 +70,29 @@ class Stem:
         return points
 
 
+class Ornament:
+    """A leaf or a flower, which `group` places."""
+
+    def __init__(self, group, shape, end):
+        self.translation = Attribute(group, "transform", end)
+        self.scale = Attribute(shape, "transform", end)
+
+    def place(self, tick):
+        x, y, *_ = self.translation.at(tick)
+        return (x / 10, y / 10)
+
+    def size(self, tick):
+        return self.scale.at(tick)[0]
+
+
+class Cut:
+    """The ring that marks a cut. It starts to spread two ticks early."""
+
+    def __init__(self, circle, end):
+        self.place = (int(circle.get("cx")) / 10, int(circle.get("cy")) / 10)
+        self.tick = round(float(circle[0].get("keyTimes").split(";")[1]) * end) + 2
+
+
 class Picture:
     def __init__(self, scene):
         command = [os.environ["PROGRAM"], "-"]
@@ -66,3 +103,10 @@ class Picture:
         self.end = scene["days"] * TICKS_PER_DAY + REST_TICKS
         paths = [path for path in self.svg.iter(SVG + "path") if path.get("stroke-opacity") in ("0", "1")]
         self.stems = sorted((Stem(path, self.end) for path in paths), key=lambda stem: stem.born)
+        self.cuts = [Cut(circle, self.end) for circle in self.svg.findall(SVG + "circle")]
+        self.leaves, self.flowers = [], []
+        for group in self.svg.iter(SVG + "g"):
+            if group.get("transform", "").startswith("translate"):
+                [shape] = group.iter(SVG + "use")
+                kind = self.leaves if shape.get("href") == "#leaf" else self.flowers
+                kind.append(Ornament(group, shape, self.end))
