@@ -47,6 +47,14 @@ fn Timeline.element(self, opening: Str, keys: [Key]) -> Text {
 
   var whole: List<Key> = [(0, keys[0].1)]
   whole.extend(keys.filter(((tick, _)) => 0 < tick < @end()))
+
+  // What comes after the end is squeezed into the last tick. Otherwise a value that should hold
+  // until then would glide toward the last one all the while.
+  if keys.filter(((tick, _)) => tick >= @end()) is [(_, next), _, ..]
+      and whole[whole.size - 1].0 < @end() - 1 {
+    whole.push((@end() - 1, next))
+  }
+
   whole.push((@end(), last(keys)))
 
   // A key is only worth writing where the value starts or stops changing.

@@ -228,6 +228,12 @@ for name in sorted(os.listdir(SCENES)):
         assert len(check({**scene, "seed": seed}).stems) > 100
     check_cut_to_the_ground(scene)
 
+# Leaves that are cut off this high on the last day are still falling when the loop ends.
+tower = {"width": 200, "height": 900, "days": 40, "root": [100, 900], "walls": [], "prunings": [{"day": 40}]}
+tower["poles"] = [{"from": [100, 900], "to": [100, 0]}]
+tower["openings"] = [{"x": 80, "y": 0, "width": 40, "height": 10}]
+assert check(tower).cuts[0].place[1] < 350
+
 pictures = [check(generated_room(seed)) for seed in range(60)]
 assert sum(len(picture.stems) for picture in pictures) > 3000, "the rooms have real vines in them"
 assert sum(len(picture.cuts) for picture in pictures) > 80
