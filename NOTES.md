@@ -19,6 +19,8 @@
 ## Other rules that a user would notice
 - The seed holds 1,200 units, and a 5-pixel segment costs 10, with its leaf and later thickening.
   An unshaded leaf gathers 9 a day in ordinary daylight, and each leaf in the way takes 40% of that.
+- A segment is 5 pixels long on a pole too, so a tip grows up to 30 a day. Its ends are rounded to a
+  tenth of a pixel, so it may measure from 4.85 to 5.15.
 - The buds share the day's income. The store only tops that up to one tip's growth on a lean day.
 - Among equally lit buds, growing tips go first, oldest first, and then sleeping buds.
 - A sleeping bud only asks for energy now and then: more often in good light, and not if it's

@@ -85,6 +85,19 @@ test "a pole carries a shoot to a skylight that it couldn't reach alone" {
   expect plant.reaches_an_opening(setting) and plant.behind_poles.size > 10
 }
 
+test "a tip that takes a pole by its end doesn't leap onto it" {
+  setting = room_with(
+    `"root": [150, 200], "days": 2, "poles": [{"from": [150, 187], "to": [150, 0]}], `
+      + `"openings": [{"x": 130, "y": 0, "width": 40, "height": 10}]`
+  )
+  plant = grown(setting)
+  expect plant.tree.size() == 13 and plant.behind_poles.size > 0
+  for id in 1..=12 {
+    expect (plant.stems.end(id).pixels() - plant.stems.end(id - 1).pixels()).length()
+      .is_near(5.0, 0.15)
+  }
+}
+
 fn Plant.branch_count(self) -> Int { @tree.buds.count(bud => bud is :awake) }
 
 test "a vine branches more in better light" {
@@ -98,9 +111,9 @@ test "with energy for one, the better-lit of two tips grows" {
   light = Light(setting.room, setting.openings)
   var plant = Plant(setting)
 
-  // One stem ends far from the skylight, and one near it.
+  // One stem points away from the skylight, and one toward it.
   for id in 1..=2 {
-    end = Point { x: if id == 2 { 2500 } else { 300 }, y: 1000 }
+    end = Point { ..setting.root, x: setting.root.x + if id == 2 { 50 } else { -50 } }
     expect plant.stems.extend(seed, end, 1) and plant.tree.sprout(seed, false) == id
   }
 

@@ -7,12 +7,9 @@ import vectors { vec2 }
 import ./light { Light }
 import ./room { Point, Room, Vec }
 import ./scene { Pole, Scene }
-import ./stems { Stems }
+import ./stems { Stems, segment_length }
 import ./tree { Id, Tick }
 import ./twine { Twine, grip, is_in_reach, way_to_pole }
-
-// In pixels.
-const segment_length = 5.0
 
 // Every so many segments along a shoot, there's a leaf with a sleeping bud beside it.
 pub const bud_spacing = 5
@@ -198,12 +195,10 @@ pub fn Shoot.options(
   toward_light = light.source_direction(end)
   poles = scene.poles.filter(pole => not @used_poles.has(pole))
   var steps = List<Step>()
-  if grip(@twine, poles, end.pixels(), toward_light)?.next(toward_light) is some(twine) {
-    steps.push(Step {
-      to: Point.nearest(twine.position()),
-      heading: twine.course,
-      kind: :twining(twine),
-    })
+  held = grip(@twine, poles, end.pixels(), toward_light)
+  if held?.next(end.pixels(), toward_light) is some(twine) {
+    way = (twine.position() - end.pixels()).normalize() else panic("it's at least a segment away")
+    steps.push(Step { ..step_from(end, way, :twining(twine)), heading: twine.course })
   }
 
   @wander = 0.7 * @wander + 0.16 * (rng.float() - 0.5)

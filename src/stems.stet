@@ -3,7 +3,25 @@
 import ./room { Point, Rect, Room, clearance }
 import ./tree { Id, Tick }
 
+// In pixels.
+pub const segment_length = 5.0
+
 pub data Pose { from: Point, to: Point }
+
+// Whether it's from 4.85 to 5.15 pixels long, which is 5 once both ends are rounded to whole units.
+spec fn is_five_pixels(pose: Pose) -> Bool {
+  across = pose.to.x - pose.from.x
+  down = pose.to.y - pose.from.y
+  485 * 485 <= 100 * (across * across + down * down) <= 515 * 515
+}
+
+fn Pose.is_one_segment(self) -> Bool {
+  claim result == is_five_pixels(self)
+
+  across = @to.x - @from.x
+  down = @to.y - @from.y
+  2353 <= across * across + down * down <= 2652
+}
 
 // A segment reaches `pose` at `tick`, in a straight glide from where it was one tick earlier.
 pub data Keyframe { tick: Tick, pose: Pose }
@@ -12,6 +30,12 @@ pub data Keyframe { tick: Tick, pose: Pose }
 pub type Stems { pub readonly room: Room, pub readonly tracks: List<List<Keyframe>> }
   // No segment ever touches a wall or leaves the room.
   claim every track in @tracks { is_safe_track(@room, track) }
+  // Once it has grown, every segment but the seed has the same length, however it bends.
+  claim every id in 1..@tracks.size { keeps_its_length(@tracks[id]) }
+
+spec fn keeps_its_length(track: [Keyframe]) -> Bool {
+  every k in 1..track.size { is_five_pixels(track[k].pose) }
+}
 
 spec fn is_safe_track(room: Room, track: [Keyframe]) -> Bool {
   track.size >= 2 and every k in 1..track.size { is_safe(room, track[k - 1].pose, track[k].pose) }
@@ -107,6 +131,8 @@ pub fn Stems.moving_ticks(self, ids: [Id]) -> List<Tick> {
 
 // Grows the next segment from the end of `parent` to `to`. Returns false if a wall is in the way.
 pub fn Stems.extend(edit self, parent: Id, to: Point, now: Tick) -> Bool {
+  require Pose { from: @end(parent), to }.is_one_segment()
+
   claim @room == old @room
   claim @tracks.size == old @tracks.size + if result { 1 } else { 0 }
 
@@ -133,6 +159,7 @@ pub fn Stems.bend(edit self, chain: [Id], ends: [Point], now: Tick) -> Bool {
   })
 
   for i, id in chain {
+    if not poses[i].is_one_segment() { panic("bending a segment doesn't change its length") }
     if not can_glide(@room, @pose(id), poses[i]) { return false }
   }
 

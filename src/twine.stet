@@ -4,14 +4,18 @@ import math { pi, tau }
 import vectors { vec2 }
 import ./room { Vec }
 import ./scene { Pole }
+import ./stems { segment_length }
 
-// In pixels: the helix's radius, how far it climbs with each segment, and how far off a circling
-// tip finds a pole.
+// In pixels: the helix's radius, about how far it climbs with each segment, and how far off a
+// circling tip finds a pole.
 const radius = 7.5
 const rise = 4.2
 const reach = 38.0
 
 const segments_per_turn = 11.0
+
+// A tip feels its way along the helix by this part of a segment at a time.
+const stride = 0.125
 
 // A place on a helix. `course` is a unit vector along the pole, the way that the tip is going.
 pub data Twine { pole: Pole, course: Vec, along: F64, angle: F64 }
@@ -26,11 +30,19 @@ pub fn Twine.is_behind(self) -> Bool { (@angle - pi / segments_per_turn).cos() <
 // Where a tip wants a pole to lead: to the light, and other things being equal, upward.
 fn goal(toward_light: Vec) -> Vec { toward_light + vec2(0.0, -0.35) }
 
-// The next place on the helix, or none if the pole has ended or now leads well away from the light.
-pub fn Twine.next(self, toward_light: Vec) -> Twine? {
-  along = @along + rise * @course.dot(@pole.axis)
-  if not 0.0 <= along <= @pole.length or @course.dot(goal(toward_light)) < -0.6 { return none }
-  Twine { ..self, along, angle: (@angle + tau / segments_per_turn).floor_mod(tau) }
+// The place that a tip at `tip` aims for, which is the first on the helix that's at least a segment
+// away. It's none if the pole has ended or now leads well away from the light.
+pub fn Twine.next(self, tip: Vec, toward_light: Vec) -> Twine? {
+  if @course.dot(goal(toward_light)) < -0.6 { return none }
+
+  var ahead = self
+  while (ahead.position() - tip).length() < segment_length {
+    ahead.along += stride * rise * @course.dot(@pole.axis)
+    ahead.angle = (ahead.angle + stride * tau / segments_per_turn).floor_mod(tau)
+    if not 0.0 <= ahead.along <= @pole.length { return none }
+  }
+
+  ahead
 }
 
 // How far along the pole its nearest point to `position` is.

@@ -12,7 +12,7 @@ test "a tip only grips a pole that it touches, but finds one further off" {
 test "the helix passes behind and in front by turns, and stops at the top" {
   var twine = grip(none, [upright], vec2(100.0, 200.0), up) else panic("it's touching")
   var sides = ""
-  while twine.next(up) is some(next) {
+  while twine.next(twine.position(), up) is some(next) {
     expect (next.position().x - 100.0).abs() <= radius and next.position().y < twine.position().y
     sides.add(if next.is_behind() { "b" } else { "f" })
     twine = next
@@ -25,5 +25,5 @@ test "a tip changes to a pole that leads to the light, and lets go of one that l
   held = grip(none, [upright], vec2(100.0, 150.0), up) else panic("it's touching")
   expect grip(held, [upright, crossbar], held.position(), up)?.pole == upright
   expect grip(held, [upright, crossbar], held.position(), vec2(1.0, 0.0))?.pole == crossbar
-  expect held.next(-up) is none
+  expect held.next(held.position(), -up) is none
 }

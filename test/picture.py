@@ -49,12 +49,23 @@ def check_walls(picture):
                     ), f"a stem is in {wall}"
 
 
+def check_lengths(picture):
+    """Segments are 5 pixels long, and follow each other at least a tick apart, so six in a day."""
+    for stem in picture.stems:
+        assert stem.births[0] == stem.born and stem.births == sorted(set(stem.births))
+        for tick in stem.outline.ticks:
+            points = stem.points(tick)
+            for start, end, born in zip(points, points[1:], stem.births):
+                length = math.dist(start, end)
+                assert 4.85 <= length <= 5.15 or tick < born, f"a segment is {length} pixels long"
+
+
 def holds(parent, index, stem):
     """Whether `stem` starts at that point of `parent`, and never outlasts it."""
     # Everything moves in straight lines between keys, so what holds at the keys always does.
     ticks = {stem.born - 1, *stem.outline.ticks, *parent.outline.ticks}
     return (
-        parent.born < stem.born
+        parent.births[index - 1] < stem.born
         and all(
             math.dist(parent.points(tick)[index], stem.points(tick)[0]) < 1e-6
             for tick in ticks
@@ -119,7 +130,7 @@ def check_cuts(picture, parents):
 
 def stem_under(picture, ornament, born, tick):
     """The stem whose last segment grew at `born`, and whose end carries `ornament` at `tick`."""
-    stems = [stem for stem in picture.stems if stem.finished == born]
+    stems = [stem for stem in picture.stems if stem.births[-1] == born]
     [stem] = [stem for stem in stems if stem.points(tick)[-1] == ornament.place(tick)]
     return stem
 
@@ -180,6 +191,7 @@ def check(scene):
         assert not any(stem.is_visible(0) for stem in picture.stems)
         check_animations(picture)
         check_walls(picture)
+        check_lengths(picture)
         check_cuts(picture, check_one_piece(picture))
         check_leaves(picture)
         check_flowers(picture)

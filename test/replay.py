@@ -46,8 +46,11 @@ class Stem:
         self.opacity = Attribute(path, "stroke-opacity", end)
         self.born = next(tick for tick, [width] in zip(self.width.ticks, self.width.values) if width)
         self.size = len(self.outline.values[0]) // 2 - 1
-        frames = zip(self.outline.ticks, self.outline.values)
-        self.finished = next(tick for tick, outline in frames if any(outline[-2:]))
+        frames = list(zip(self.outline.ticks, self.outline.values))
+        self.births = [
+            next(tick for tick, outline in frames if any(outline[2 * i + 2 : 2 * i + 4]))
+            for i in range(self.size)
+        ]
 
         # Both are infinite if it never happens. A stem takes its drying color two days after it withers.
         keys = zip(self.opacity.ticks, self.opacity.values)
