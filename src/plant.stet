@@ -51,6 +51,8 @@ pub type Plant {
 }
   // Every segment in the picture is one that the tree has paid for.
   claim @stems.tracks.size == @tree.size()
+  // The segment that a stem stays joined to is the one that it grew from.
+  claim @stems.parents == @tree.parents
   claim every method { @stems.room == old @stems.room }
 
 pub fn grow(scene: Scene, light: Light) -> Plant {

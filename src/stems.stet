@@ -1,7 +1,9 @@
 // Where each segment of stem is, and where it has been. This is the only code that places or moves
 // a stem, and it refuses any move that would touch a wall on the way.
+part proofs/stems
+
 import ./room { Point, Rect, Room, clearance }
-import ./tree { Id, Tick }
+import ./tree { Id, Tick, seed }
 
 // In pixels.
 pub const segment_length = 5.0
@@ -26,12 +28,52 @@ fn Pose.is_one_segment(self) -> Bool {
 // A segment reaches `pose` at `tick`, in a straight glide from where it was one tick earlier.
 pub data Keyframe { tick: Tick, pose: Pose }
 
+// What grows from a segment's far end.
+type Offshoots = nothing | only(Id) | several
+
 // Each segment has a track, with a keyframe for each of its moves. Its first pose has no length.
-pub type Stems { pub readonly room: Room, pub readonly tracks: List<List<Keyframe>> }
+pub type Stems {
+  pub readonly room: Room,
+  pub readonly tracks: List<List<Keyframe>>,
+  pub readonly parents: List<Id>,
+  offshoots: List<Offshoots>,
+}
+  claim @tracks.size >= 1 and @parents.size == @tracks.size and @offshoots.size == @tracks.size
+  claim every id in 1..@tracks.size {
+    @parents[id] < id
+      and (@offshoots[@parents[id]] == :only(id) or @offshoots[@parents[id]] is :several)
+  }
   // No segment ever touches a wall or leaves the room.
   claim every track in @tracks { is_safe_track(@room, track) }
   // Once it has grown, every segment but the seed has the same length, however it bends.
   claim every id in 1..@tracks.size { keeps_its_length(@tracks[id]) }
+  // A segment makes at most one glide in a tick, so the picture has time to show each of them.
+  claim every track in @tracks { is_in_order(track) }
+  // No stem comes loose: at every tick of its life, a segment starts where its parent ends.
+  claim every id in 1..@tracks.size { stays_joined(@tracks[id], @tracks[@parents[id]]) }
+
+spec fn is_in_order(track: [Keyframe]) -> Bool {
+  every k in 1..track.size { track[k - 1].tick < track[k].tick }
+}
+
+spec fn stays_joined(track: [Keyframe], parent: [Keyframe]) -> Bool {
+  opaque
+
+  track.size >= 1 and parent.size >= 1 and every tick: Tick {
+    if tick >= track[0].tick { pose_when(track, tick).from == pose_when(parent, tick).to }
+  }
+}
+
+spec fn pose_when(track: [Keyframe], tick: Tick) -> Pose {
+  require track.size >= 1
+
+  latest = track[track.size - 1]
+  if latest.tick <= tick or track.size == 1 {
+    latest.pose
+  } else {
+    pose_when(track[..track.size - 1], tick)
+  }
+}
 
 spec fn keeps_its_length(track: [Keyframe]) -> Bool {
   every k in 1..track.size { is_five_pixels(track[k].pose) }
@@ -103,7 +145,12 @@ fn new_track(start: Point, pose: Pose, now: Tick) -> List<Keyframe> {
 pub fn Stems.new(take room: Room, root: Point) -> Stems {
   require room.is_clear_at(root)
 
-  Stems { room, tracks: [new_track(root, Pose { from: root, to: root }, 0)] }
+  Stems {
+    room,
+    tracks: [new_track(root, Pose { from: root, to: root }, 0)],
+    parents: [seed],
+    offshoots: [:nothing],
+  }
 }
 
 pub fn Stems.pose(self, id: Id) -> Pose { @tracks[id][@tracks[id].size - 1].pose }
@@ -111,9 +158,13 @@ pub fn Stems.pose(self, id: Id) -> Pose { @tracks[id][@tracks[id].size - 1].pose
 pub fn Stems.end(self, id: Id) -> Point { @pose(id).to }
 
 pub fn Stems.pose_at(self, id: Id, tick: Tick) -> Pose {
+  claim result == pose_when(@tracks[id], tick)
+
   track = @tracks[id]
   (track.last_where(frame => frame.tick <= tick) else track[0]).pose
 }
+
+fn Stems.last_moved(self, id: Id) -> Tick { @tracks[id][@tracks[id].size - 1].tick }
 
 pub fn Stems.born(self, id: Id) -> Tick { @tracks[id][1].tick }
 
@@ -131,28 +182,49 @@ pub fn Stems.moving_ticks(self, ids: [Id]) -> List<Tick> {
 
 // Grows the next segment from the end of `parent` to `to`. Returns false if a wall is in the way.
 pub fn Stems.extend(edit self, parent: Id, to: Point, now: Tick) -> Bool {
-  require Pose { from: @end(parent), to }.is_one_segment()
+  require Pose { from: @end(parent), to }.is_one_segment(), @last_moved(parent) <= now
 
   claim @room == old @room
+  claim if result { @end(old @tracks.size) == to }
+  claim @parents == if result { old @parents + [parent] } else { old @parents }
   claim @tracks.size == old @tracks.size + if result { 1 } else { 0 }
 
   // The parent may have moved during this tick, and the new segment is carried along with it.
   track = new_track(@pose_at(parent, now - 1).to, Pose { from: @end(parent), to }, now)
   if not can_glide(@room, track[0].pose, track[1].pose) { return false }
+  @offshoots[parent] = if @offshoots[parent] is :nothing { :only(@tracks.size) } else { :several }
+  @offshoots.push(:nothing)
+  @parents.push(parent)
   @tracks.push(track)
   true
+}
+
+// Whether each of these segments grows from the one before it, and nothing else grows from any.
+fn Stems.is_free_end(self, chain: [Id]) -> Bool {
+  every i in 0..chain.size {
+    seed < chain[i] < @tracks.size
+      and if i + 1 == chain.size {
+        @offshoots[chain[i]] is :nothing
+      } else {
+        @offshoots[chain[i]] == :only(chain[i + 1]) and @parents.get(chain[i + 1]) == chain[i]
+      }
+  }
 }
 
 // Moves the far ends of a chain of segments, each of which grows from the one before it. If any of
 // them would touch a wall, none moves, and this returns false. A segment moves at most once a tick.
 pub fn Stems.bend(edit self, chain: [Id], ends: [Point], now: Tick) -> Bool {
-  require chain.size == ends.size
+  require chain.size == ends.size, @is_free_end(chain)
+  require every id in chain { @last_moved(id) < now }
   require every i in 0..chain.size {
     every j in 0..i { chain[j] < chain[i] }
   }
 
-  claim @room == old @room and @tracks.size == old @tracks.size
+  claim @room == old @room and @tracks.size == old @tracks.size and @parents == old @parents
   claim if not result { identical(self, old self) }
+  claim if result {
+    every i in 0..chain.size { @end(chain[i]) == ends[i] }
+  }
 
   poses = List.filled_by(chain.size, i => {
     Pose { from: if i == 0 { @pose(chain[0]).from } else { ends[i - 1] }, to: ends[i] }
@@ -163,12 +235,67 @@ pub fn Stems.bend(edit self, chain: [Id], ends: [Point], now: Tick) -> Bool {
     if not can_glide(@room, @pose(id), poses[i]) { return false }
   }
 
-  for i, id in chain {
-    invariant every j in i..chain.size { @tracks[chain[j]] == (old @tracks)[chain[j]] }
-
-    edit track = @tracks[id]
-    if track[track.size - 1].pose != poses[i] { track.push(Keyframe { tick: now, pose: poses[i] }) }
+  move_all(edit @tracks, chain, poses, now)
+  prove every id in 1..@tracks.size { stays_joined(@tracks[id], @tracks[@parents[id]]) } by {
+    parent = @parents[id]
+    was = old @tracks
+    if chain.find(id) is some(i) {
+      if i == 0 {
+        prove not chain.has(parent)
+        bends_at_its_foot(was[id], @tracks[id], was[parent], poses[i], now)
+      } else {
+        prove parent == chain[i - 1]
+        bends_with_its_parent(
+          was[id],
+          @tracks[id],
+          was[parent],
+          @tracks[parent],
+          poses[i],
+          poses[i - 1],
+          now,
+        )
+      }
+    } else {
+      prove not chain.has(parent)
+    }
   }
 
   true
+}
+
+fn move_all(edit tracks: [List<Keyframe>], chain: [Id], poses: [Pose], now: Tick) {
+  proved require chain.size == poses.size
+  proved require every i in 0..chain.size {
+    chain[i] < tracks.size and every j in 0..i { chain[j] < chain[i] }
+  }
+
+  claim every i in 0..chain.size {
+    is_moved((old tracks)[chain[i]], tracks[chain[i]], poses[i], now)
+  }
+
+  claim every id in 0..tracks.size { chain.has(id) or tracks[id] == (old tracks)[id] }
+
+  for i, id in chain {
+    invariant every j in 0..i {
+      is_moved((old tracks)[chain[j]], tracks[chain[j]], poses[j], now)
+    }
+
+    invariant every other in 0..tracks.size {
+      chain[..i].has(other) or tracks[other] == (old tracks)[other]
+    }
+
+    edit track = tracks[id]
+    if track[track.size - 1].pose != poses[i] { track.push(Keyframe { tick: now, pose: poses[i] }) }
+  }
+}
+
+// Whether `after` is the track `before` with a glide to `pose`, if it wasn't there already.
+spec fn is_moved(before: [Keyframe], after: [Keyframe], pose: Pose, now: Tick) -> Bool {
+  before.size >= 1
+    and after
+      == if before[before.size - 1].pose == pose {
+        before
+      } else {
+        before + [Keyframe { tick: now, pose }]
+      }
 }

@@ -53,3 +53,14 @@ test "five pixels in any direction is one segment, however its ends are rounded"
     }.is_one_segment() == is_right
   }
 }
+
+test "only a free end may bend, since anything else would leave a stem behind" {
+  var stems = beside_a_block(3)
+  expect stems.is_free_end([1, 2, 3]) and stems.is_free_end([3])
+  expect not stems.is_free_end([1, 2]) and not stems.is_free_end([1, 3])
+  expect not stems.is_free_end([seed, 1, 2, 3])
+
+  expect stems.extend(1, at(45, 85), 4)
+  expect stems.is_free_end([2, 3]) and stems.is_free_end([4])
+  expect not stems.is_free_end([1, 2, 3]) and not stems.is_free_end([1, 4])
+}
