@@ -30,7 +30,7 @@ const tip_dominance = 50.0
 const most_crowding = 7
 
 // A shoot that's still growing, and how many more segments it has been given energy for today.
-data Tip { shoot: Shoot, allowance: Int = 0, is_finished: Bool = false }
+data Tip { shoot: Shoot, allowance: Size = 0, is_finished: Bool = false }
 
 // What came of a pruning. It has no segment if no stem was alive, and no bud if none slept below
 // it.
@@ -58,6 +58,7 @@ pub type Plant {
 pub fn grow(scene: Scene, light: Light) -> Plant {
   // The walls that the stems keep clear of are the scene's.
   claim result.stems.room == scene.room
+  claim result.now == scene.days * ticks_per_day
 
   var plant = Plant(scene)
   for day in 1..=scene.days {
@@ -86,6 +87,12 @@ fn Plant.new(scene: Scene) -> Plant {
 }
 
 fn Plant.live_a_day(edit self, scene: Scene, light: Light) {
+  // However large the store is, a day's growth is at most what that day's income buys, or one
+  // tip's.
+  claim @tree.size() - old @tree.size()
+    <= max((@tree.received - old @tree.received) / segment_cost, ticks_per_day)
+  claim @now == old @now + ticks_per_day
+
   living = @leaves.filter(leaf => @tree.is_living(leaf.segment))
   canopy = Canopy(living.map(leaf => @middle_of(leaf)))
   leaf_light =
@@ -93,17 +100,10 @@ fn Plant.live_a_day(edit self, scene: Scene, light: Light) {
   income = leaf_light.sum(((_, level)) => level) * leaf_yield / daylight
   @tree.gather(income)
   @wither_shaded_branches(leaf_light)
-  @share_energy(ration(income, @tree.budget()), scene, light, canopy)
-
-  for _ in 0..ticks_per_day {
-    @now += 1
-    for index in 0..@tips.size {
-      @tips[index].shoot.sway(edit @stems, @now)
-      if @tips[index].allowance > 0 { @lengthen(index, scene, light) }
-    }
-
-    @tips.retain(tip => not tip.is_finished)
-  }
+  stirring = @stirring_shoots(scene, light, canopy)
+  @share_energy(ration(income, @tree.budget()), stirring, light, canopy)
+  @spend_allowances(scene, light)
+  @tips.retain(tip => not tip.is_finished)
 }
 
 // The bud that a cut wakes grows on as a leader.
@@ -128,30 +128,122 @@ fn Plant.wither_shaded_branches(edit self, leaf_light: [(Id, Int)]) {
 // How many segments the buds share today. It's what the day's income buys, and on a lean day the
 // store tops that up to enough for one tip.
 fn ration(income: Size, affordable: Size) -> Size {
-  claim result <= affordable
+  claim result <= affordable and result <= max(income / segment_cost, ticks_per_day)
+  claim result == affordable or (result >= income / segment_cost and result >= ticks_per_day)
 
   min(max(income / segment_cost, ticks_per_day), affordable)
 }
 
 // Each tip, and each sleeping bud that stirs, asks for a full day's growth. A bud wakes if it gets
 // any. What's given stays in the store until it's spent.
-fn Plant.share_energy(edit self, budget: Size, scene: Scene, light: Light, canopy: Canopy) {
-  var rivals = @tips.map(tip => tip.shoot)
-  rivals.append(@stirring_shoots(scene, light, canopy))
+fn Plant.share_energy(edit self, budget: Size, stirring: [Shoot], light: Light, canopy: Canopy) {
+  claim @tree.stored == old @tree.stored
+    and @tree.received == old @tree.received
+    and @now == old @now
+  claim @tips.sum(tip => tip.allowance) <= budget
+  claim every tip in @tips { tip.allowance <= ticks_per_day and not tip.is_finished }
+
+  // If a tip gets anything, then each better-lit one, and each better-lit bud that stirred, gets
+  // all that it can use.
+  claim every dim in @tips {
+    every bright in (old @tips).map(tip => tip.shoot) + stirring {
+      if dim.allowance > 0
+          and (old self).light_on_bud(bright.tip, light, canopy)
+            > (old self).light_on_bud(dim.shoot.tip, light, canopy) {
+        is_served_in_full(bright.tip, @tips)
+      }
+    }
+  }
+
+  // Nobody goes short while some of the budget is left.
+  claim if @tips.sum(tip => tip.allowance) < budget {
+    every rival in (old @tips).map(tip => tip.shoot) + stirring {
+      is_served_in_full(rival.tip, @tips)
+    }
+  }
+
+  growing = @tips.size
+  rivals = @tips.map(tip => tip.shoot) + stirring
   bids = List.filled_by(rivals.size, bud => {
     Bid { bud, light: @light_on_bud(rivals[bud].tip, light, canopy), wanted: ticks_per_day }
   })
 
-  growing = @tips.size
-  for each in energy.share(budget, bids) {
-    if each.bid.bud < growing {
-      @tips[each.bid.bud].allowance = each.granted
-    } else if each.granted > 0 {
-      shoot = rivals[each.bid.bud]
-      @tree.wake(shoot.tip)
-      @tips.push(Tip { shoot, allowance: each.granted })
+  shares = energy.share(budget, bids)
+
+  // The tips keep their order, and the buds that wake follow them.
+  awake = shares
+    .filter(each => each.bid.bud < growing or each.granted > 0)
+    .sorted_by(each => min(each.bid.bud, growing))
+  for each in awake {
+    if each.bid.bud >= growing { @tree.wake(rivals[each.bid.bud].tip) }
+  }
+
+  @tips = awake.map(each => Tip { shoot: rivals[each.bid.bud], allowance: each.granted })
+  prove @tips.sum(tip => tip.allowance) == shares.sum(each => each.granted)
+  prove every each in shares {
+    if each.granted == ticks_per_day { is_served_in_full(rivals[each.bid.bud].tip, @tips) }
+  } by {
+    prove awake.has(each)
+    if awake.find(each) is some(at) {
+      prove @tips[at].allowance == ticks_per_day and @tips[at].shoot.tip == rivals[each.bid.bud].tip
     }
   }
+
+  prove every bud in 0..rivals.size {
+    any each in shares { each.bid == bids[bud] }
+  }
+}
+
+spec fn is_served_in_full(bud: Id, tips: [Tip]) -> Bool {
+  any tip in tips { tip.shoot.tip == bud and tip.allowance == ticks_per_day }
+}
+
+// Passes the day's ticks, in which the tips sway and grow.
+fn Plant.spend_allowances(edit self, scene: Scene, light: Light) {
+  proved require @tips.sum(tip => tip.allowance) * segment_cost <= @tree.stored
+  proved require every tip in @tips { tip.allowance <= ticks_per_day }
+
+  // Each tip grows by exactly its allowance, or by less if it stops for good.
+  claim @tips.size == old @tips.size
+  claim every i, tip in @tips {
+    growth = tip.shoot.length - (old @tips)[i].shoot.length
+    growth == (old @tips)[i].allowance or (growth < (old @tips)[i].allowance and tip.is_finished)
+  }
+
+  // Nothing else grows.
+  claim @tree.size() - old @tree.size()
+    == @tips.sum(tip => tip.shoot.length) - (old @tips).sum(tip => tip.shoot.length)
+  claim @tree.size() - old @tree.size() <= (old @tips).sum(tip => tip.allowance)
+  claim @tree.received == old @tree.received and @now == old @now + ticks_per_day
+
+  for tick in 0..ticks_per_day {
+    invariant is_spending(old self, self) and @now == old @now + tick
+    invariant every tip in @tips { tip.is_finished or tip.allowance <= ticks_per_day - tick }
+
+    @now += 1
+    for index in 0..@tips.size {
+      invariant is_spending(old self, self) and @now == old @now + tick + 1
+      invariant every i, tip in @tips {
+        tip.is_finished or tip.allowance <= ticks_per_day - tick - if i < index { 1 } else { 0 }
+      }
+
+      if @tips[index].is_finished { continue }
+      @tips[index].shoot.sway(edit @stems, @now)
+      if @tips[index].allowance > 0 { @lengthen(index, scene, light) }
+    }
+  }
+}
+
+// Whether all that has grown since `before` came out of the allowance of the tip that grew it.
+spec fn is_spending(before: Plant, after: Plant) -> Bool {
+  growth = after.tree.parents.size - before.tree.parents.size
+  after.tips.size == before.tips.size
+    and after.tree.received == before.tree.received
+    and growth == before.tips.sum(tip => tip.allowance) - after.tips.sum(tip => tip.allowance)
+    and growth == after.tips.sum(tip => tip.shoot.length) - before.tips.sum(tip => tip.shoot.length)
+    and every i, tip in after.tips {
+      tip.shoot.length + tip.allowance == before.tips[i].shoot.length + before.tips[i].allowance
+    }
 }
 
 // The shoots that sleeping buds would start today. A vine that has lost its leader before finding
@@ -216,6 +308,21 @@ fn Plant.light_on_bud(self, id: Id, light: Light, canopy: Canopy) -> Int {
 // Adds a segment to a tip. A tip is finished if it has nowhere to go, can grow no longer, or has
 // reached an opening.
 fn Plant.lengthen(edit self, index: Int, scene: Scene, light: Light) {
+  // So the store is never asked for a segment that it can't pay for.
+  proved require index < @tips.size and @tips[index].allowance > 0 and @tree.stored >= segment_cost
+
+  spec was = old @tips[index]
+  claim @tips.size == old @tips.size
+  claim identical(@tips, (old @tips).with_item_at(index, @tips[index]))
+  claim {
+    growth = @tree.size() - old @tree.size()
+    (growth == 1 or (growth == 0 and @tips[index].is_finished))
+      and @tips[index].shoot.length == was.shoot.length + growth
+      and @tips[index].allowance == was.allowance - growth
+  }
+
+  claim @tree.received == old @tree.received and @now == old @now
+
   edit tip = @tips[index]
   parent = tip.shoot.tip
   for step in tip.shoot.options(@stems.end(parent), scene, light, edit @rng) {

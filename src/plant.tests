@@ -121,7 +121,7 @@ test "with energy for one, the better-lit of two tips grows" {
     Tip { shoot: Shoot.leader(Origin { ..plant.origin(seed), bud }, edit plant.rng) }
   })
 
-  plant.share_energy(4, setting, light, Canopy([]))
+  plant.share_energy(4, [], light, Canopy([]))
   expect plant.tips.map(tip => tip.allowance) == [0, 4]
 }
 
