@@ -80,6 +80,10 @@ fn green(leaf: Leaf, plant: Plant, light: Light) -> Str {
 }
 
 fn falling_tick(leaf: Leaf, plant: Plant) -> Tick? {
+  // Every dead leaf falls, and no living one does. One that's cut off doesn't hang in the air.
+  claim (result is none) == plant.tree.is_living(leaf.segment)
+  claim if plant.tree.cut_at[leaf.segment] is some(cut) { result is some(tick) and tick <= cut }
+
   cut = plant.tree.cut_at[leaf.segment]
   withered = plant.tree.withered_at[leaf.segment] else return cut
   dropped = withered + days_to_fall * ticks_per_day

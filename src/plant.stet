@@ -8,7 +8,7 @@ import ./room { Point, Vec }
 import ./scene { Day, Pruning, Scene }
 import ./shoot { Origin, Shoot, bud_spacing, soft_ticks, turned, up }
 import ./stems { Stems }
-import ./tree { Id, Tick, Tree, seed, segment_cost }
+import ./tree { Id, Tick, Tree, is_beyond, seed, segment_cost }
 import ./withering { Withering }
 
 // A tip grows by at most one segment in a tick.
@@ -108,6 +108,25 @@ fn Plant.live_a_day(edit self, scene: Scene, light: Light) {
 
 // The bud that a cut wakes grows on as a leader.
 fn Plant.prune(edit self, pruning: Pruning) {
+  // A pruning is only fruitless if no stem is alive. Otherwise all beyond the cut dies, and nothing
+  // else.
+  claim @tree.parents == old @tree.parents and @cuts.size == old @cuts.size + 1
+  claim if @cuts.last()?.segment is some(cut) {
+    every id in 0..@tree.size() {
+      @tree.is_living(id) == ((old @tree).is_living(id) and not is_beyond(@tree.parents, id, cut))
+    }
+  } else {
+    @tree == old @tree and every id in 1..@tree.size() { not @tree.is_living(id) }
+  }
+
+  // Only the bud that's reported wakes, and it gets a growing tip. No tip is left on a dead stem.
+  claim every id in 0..@tree.size() {
+    @tree.buds[id] == if @cuts.last()?.woken == id { :awake } else { (old @tree.buds)[id] }
+  }
+
+  claim if @cuts.last()?.woken is some(bud) { @tips.last()?.shoot.tip == bud }
+  claim every tip in @tips { @tree.is_living(tip.shoot.tip) }
+
   segment = segment_to_cut(@tree, @stems, pruning.at)
   woken = if segment is some(id) { @tree.prune(id, @now) } else { none }
   @cuts.push(Cut { day: pruning.day, segment, woken })

@@ -277,13 +277,53 @@ fn Plant.expect_growth_by(self, shares: Map<Id, Int>, dawn: Plant, stirred: [Id]
   }
 }
 
+// The segments from `id` down to the seed, which is left out.
+fn Plant.stem_below(self, id: Id) -> List<Id> {
+  var way = List<Id>(), at = id
+  while at != seed {
+    way.push(at)
+    at = @tree.parents[at]
+  }
+
+  way
+}
+
+// Where the shears should fall. A tie goes to the older segment.
+fn Plant.plain_cut(self, at: Vec?) -> Id? {
+  living = @ids()[1..].filter(id => @is_on_the_vine(id))
+  if at is some(place) {
+    return living.min_by(id => {
+      pose = @stems.pose(id)
+      (pose.from.pixels().mix(pose.to.pixels(), 0.5) - place).length()
+    })
+  }
+
+  longest = try living.map(id => @stem_below(id)).min_by(stem => -stem.size)
+  longest[max(longest.size / 3, 1) - 1]
+}
+
+fn Plant.make_a_checked_cut(edit self, pruning: Pruning) {
+  segment = @plain_cut(pruning.at)
+  below = if segment is some(id) { @stem_below(id)[1..] + [seed] } else { List<Id>() }
+  woken = below.first_where(id => @tree.buds[id] is :sleeping)
+  spared = @tips.filter(tip => not @stem_below(tip.shoot.tip).any(id => segment == id))
+  @prune(pruning)
+
+  expect @cuts.last() == Cut { day: pruning.day, segment, woken }
+  expect @tips[..spared.size] == spared
+  expect @tips[spared.size..].map(tip => (tip.shoot.tip, tip.shoot.is_leader()))
+    == if woken is some(bud) { [(bud, true)] } else { List<(Id, Bool)>() }
+}
+
 // Returns the number of days on which the buds really had to compete.
 fn grow_beside_the_model(setting: Scene) -> Int {
   light = Light(setting.room, setting.openings)
   var plant = Plant(setting), contested_days = 0
   for day in 1..=setting.days {
     if plant.live_a_checked_day(setting, light) { contested_days += 1 }
-    for pruning in setting.prunings.filter(each => each.day == day) { plant.prune(pruning) }
+    for pruning in setting.prunings.filter(each => each.day == day) {
+      plant.make_a_checked_cut(pruning)
+    }
   }
 
   whole = grow(setting, light)
@@ -293,12 +333,12 @@ fn grow_beside_the_model(setting: Scene) -> Int {
 
 const dungeon: [u8] = embed "../scenes/dungeon.json"
 
-test "in the dungeon, each day's income and growth are the model's" {
+test "in the dungeon, each day's income, growth and cuts are the model's" {
   set_time_limit(120s)
   expect grow_beside_the_model(Scene { ..scene.parse(dungeon), seed: each(1..=3) }) >= 10
 }
 
-test "in any room, each day's income and growth are the model's" (
+test "in any room, each day's income, growth and cuts are the model's" (
   root: Spot,
   features: Features,
   seed_number: Int,

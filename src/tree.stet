@@ -38,7 +38,7 @@ pub type Tree {
   }
 
 // Whether the way from `id` down to the seed passes through `base`. A segment is beyond itself.
-spec fn is_beyond(parents: [Id], id: Int, base: Int) -> Bool {
+pub spec fn is_beyond(parents: [Id], id: Int, base: Int) -> Bool {
   claim if result { base <= id }
   decreases max(id, 0)
 
