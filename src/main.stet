@@ -35,14 +35,19 @@ fn read_scene(options: Options) -> List<u8> {
   io.reader_or_stdin(options.scene.path()).read_all()
 }
 
-fn run(options: Options) {
-  source = read_scene(options) catch io.Error(e) { fail Failure.read_failed("{e}") }
+// This uses no port, so the same scene and speed always give the same picture.
+fn render(source: [u8], speed: Speed) -> (Text, List<plant.Cut>) uses nothing {
   setting = scene.parse(source) catch e { fail Failure.bad_scene(e.message) }
   light = Light(setting.room, setting.openings)
   vine = plant.grow(setting, light)
-  for cut in vine.cuts { warn_if_fruitless(cut) }
+  (picture.draw(setting, light, vine, speed), vine.cuts)
+}
 
-  svg = picture.draw(setting, light, vine, options.speed)
+fn run(options: Options) {
+  source = read_scene(options) catch io.Error(e) { fail Failure.read_failed("{e}") }
+  (svg, cuts) = render(source, options.speed)
+  for cut in cuts { warn_if_fruitless(cut) }
+
   io.save_or_print(options.out?.path(), add => add(svg)) catch e {
     fail Failure.write_failed("{e}")
   }

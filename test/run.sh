@@ -22,6 +22,9 @@ echo '{"width": 200, "height": 150, "root": [40, 150], "days": 6}' > cell.json
 expect_exit 0 "$PROGRAM" cell.json --out cell.svg
 expect_text cell.svg '</svg>'
 
+expect_exit 0 "$PROGRAM" cell.json
+cmp out cell.svg
+
 echo '{"width": 200' > broken.json
 expect_exit 1 "$PROGRAM" broken.json
 
