@@ -1,5 +1,5 @@
 import ./generated { Features, Spot }
-import ./scene
+import ./scene { Opening }
 
 // A room of 300 by 200 pixels with these other fields.
 fn room_with(fields: Str) -> Scene { scene.parse(`{"width": 300, "height": 200, ` + fields + "}") }
@@ -14,7 +14,7 @@ fn Plant.reaches_an_opening(self, setting: Scene) -> Bool {
 
 test "in the dark, a vine spends its seed's reserve and no more" {
   plant = grown(room_with(`"root": [150, 200], "days": 30`))
-  expect plant.tree.received == seed_reserve and plant.tree.size() - 1 <= 120
+  expect plant.tree.received == 1200 and plant.tree.size() - 1 <= 120
   expect plant.tree.size() > 30
 }
 
@@ -189,6 +189,48 @@ test "a vine that's planted in front of an opening thrives" {
   expect plant.leaves.count(leaf => plant.tree.is_living(leaf.segment)) >= 5
 }
 
+// A vine climbed a pole for five days, and then lost its leader. Returns the shoots that its six
+// buds would start in 200 tries, in light of this brightness.
+fn stirrings(brightness: F64) -> List<Shoot> {
+  var plant = on_a_pole(5, "[]")
+  plant.tips.clear()
+  plant.now += 100
+  setting =
+    room_with(`"root": [150, 200], "openings": [{"x": 230, "y": 0, "width": 40, "height": 10}]`)
+  light = Light(setting.room, setting.openings.map(opening => Opening { ..opening, brightness }))
+  var shoots = List<Shoot>()
+  for _ in 0..200 {
+    shoots.append(plant.stirring_shoots(setting, light, Canopy([])))
+  }
+
+  shoots
+}
+
+test "every sleeping bud stirs now and then, and more often in good light" {
+  dim = stirrings(0.1).filter(shoot => not shoot.is_leader())
+  bright = stirrings(1.0).filter(shoot => not shoot.is_leader())
+  expect Set.of(bright.map(shoot => shoot.tip)) == Set.of([5, 10, 15, 20, 25])
+  expect 0 < 3 * dim.size < bright.size < 200
+}
+
+test "when the leader is lost, the bud that's nearest to the light offers to take over" {
+  expect stirrings(1.0).filter(shoot => shoot.is_leader()).map(shoot => shoot.tip)
+    == List.filled(200, 30)
+}
+
+test "a vine needs no leader while it's at an opening, but does again if that stem dies" {
+  setting = room_with(
+    `"root": [150, 200], "days": 9, "poles": [{"from": [150, 200], "to": [150, 0]}], `
+      + `"openings": [{"x": 130, "y": 0, "width": 40, "height": 10}]`
+  )
+  light = Light(setting.room, setting.openings)
+  var plant = grown(setting)
+  expect not plant.stirring_shoots(setting, light, Canopy([])).any(shoot => shoot.is_leader())
+
+  for id in plant.arrivals { plant.tree.wither(id, plant.now) }
+  expect plant.stirring_shoots(setting, light, Canopy([])).any(shoot => shoot.is_leader())
+}
+
 // What follows is a slow, plain model of a day. It has its own copies of the numbers in NOTES.md,
 // and shares no code with the plant's for shade, income or shares.
 
@@ -242,6 +284,7 @@ fn Plant.live_a_checked_day(edit self, setting: Scene, light: Light) -> Bool {
   expect @tree.withered_at[..dawn.tree.size()] == dawn.tree.withered_at
   dawn.tips = dawn.tips.filter(tip => dawn.is_on_the_vine(tip.shoot.tip))
   stirring = dawn.stirring_shoots(setting, light, Canopy(leaves.map(((_, middle)) => middle)))
+  dawn.expect_fit_to_stir(stirring)
   rivals = dawn.tips.map(tip => tip.shoot.tip) + stirring.map(shoot => shoot.tip)
   queue = rivals.sorted_by(id => {
     -plain_light(light, dawn.stems.end(id), dawn.stems.end(id).pixels(), leaves)
@@ -255,7 +298,37 @@ fn Plant.live_a_checked_day(edit self, setting: Scene, light: Light) -> Bool {
   }
 
   @expect_growth_by(shares, dawn, stirring.map(shoot => shoot.tip))
+  @expect_shoots_to_have_stopped(setting)
   shares.any((_, share) => share > 0) and shares.any((_, share) => share == 0)
+}
+
+// One bud bids to lead if the vine has no leader and isn't at an opening. Any other has to have
+// room.
+fn Plant.expect_fit_to_stir(self, stirring: [Shoot]) {
+  leaves = @green_leaves()
+  has_ripe_bud =
+    leaves.any(((id, _)) => @tree.buds[id] is :sleeping and @now - @stems.born(id) > 26)
+  is_led = @tips.any(tip => tip.shoot.is_leader()) or @arrivals.any(id => @is_on_the_vine(id))
+  expect stirring.count(shoot => shoot.is_leader())
+    == if has_ripe_bud and not is_led { 1 } else { 0 }
+
+  for shoot in stirring.filter(each => not each.is_leader()) {
+    position = @stems.end(shoot.tip).pixels()
+    expect leaves.count(((_, middle)) => (middle - position).length() < 45.0) <= 7
+    expect @tips.all(tip => (@stems.end(tip.shoot.tip).pixels() - position).length() > 50.0)
+  }
+}
+
+// No shoot goes on once it's exhausted, or has two leaves and has reached an opening.
+fn Plant.expect_shoots_to_have_stopped(self, setting: Scene) {
+  for tip in @tips {
+    // A tip that only sways into an opening, while it waits for energy, hasn't grown to it.
+    grew_to = @stems.tracks[tip.shoot.tip][1].pose.to
+    is_at_an_opening = setting.openings.any(opening => opening.area.has(grew_to))
+    expect not tip.shoot.is_exhausted() and not (is_at_an_opening and tip.shoot.length > 10)
+  }
+
+  expect @arrivals.all(id => setting.openings.any(opening => opening.area.has(@stems.end(id))))
 }
 
 // Each bud has grown by its share since dawn, or by less if its shoot has stopped for good. A bud

@@ -1,0 +1,40 @@
+import random
+import ./room { Rect }
+import ./scene { Opening }
+
+// How many segments a shoot grows before it's exhausted, or none if it's still going after 100. It
+// heads straight up or down a tall room with a skylight, `x` pixels from the left wall.
+fn stamina(is_leader: Bool, x: F64, heading: Vec, seed_number: Int = 1) -> Int? {
+  room = Room { bounds: Rect.of_pixels(0, 0, 100, 1200), walls: [] }
+  light = Light(room, [Opening { area: Rect.of_pixels(0, 0, 100, 10), sun: -up, brightness: 1 }])
+  origin = Origin { bud: 0, position: vec2(x, 600.0), heading, span: 0 }
+  var rng = random.new(seed_number)
+  var shoot = if is_leader {
+    Shoot.leader(origin, edit rng)
+  } else {
+    Shoot.side(origin, [], edit rng)
+  }
+
+  var end = Point.nearest(origin.position)
+  for id in 1..=100 {
+    step = step_from(end, heading, :ahead)
+    shoot.advance(id, step, room, light, id)
+    if shoot.is_exhausted() { return id }
+    end = step.to
+  }
+
+  none
+}
+
+test "a leader goes on while it's held and gets nearer to the light" {
+  expect stamina(true, 5, up) is none
+}
+
+test "a leader stops if it hangs too far, or gets no nearer to the light" {
+  expect stamina(true, 50, up) == 42
+  expect stamina(true, 5, -up) == 61
+}
+
+test "a side shoot is short, however well it's doing" {
+  expect stamina(false, 5, up, each(1..=20)) is some(length) and 12 <= length <= 37
+}
