@@ -16,7 +16,9 @@ CUT_FADE = 3
 LEAF_FALL = 4 * TICKS_PER_DAY
 CRUMBLING = 16 * TICKS_PER_DAY
 
-FLOWERING = 7 * TICKS_PER_DAY  # a segment's age when its flower starts to open
+# A segment's age when its leaf is fully open, and when its flower starts to open.
+UNFOLDING = 8 * TICKS_PER_DAY
+FLOWERING = 7 * TICKS_PER_DAY
 
 
 def check_animations(picture):
@@ -98,6 +100,16 @@ def check_one_piece(picture):
     return parents
 
 
+def check_widths(picture, parents):
+    """A stem only ever thickens, and ends up no thicker than the one that it grows from."""
+    for stem in picture.stems:
+        assert stem.width.values == sorted(stem.width.values), "a stem gets thinner"
+        widths = [parent.width.values[-1] for parent in parents[stem]]
+        assert not widths or stem.width.values[-1] <= max(widths)
+    if len(picture.stems) > 100:
+        assert max(stem.width.values[-1] for stem in picture.stems) > [40], "no stem thickens"
+
+
 def check_cuts(picture, parents):
     """A cut takes the stem that starts at its mark, and no stem goes unless it's cut or withered.
 
@@ -149,6 +161,9 @@ def check_leaves(picture):
         assert all(math.dist(leaf.place(tick), stem.points(tick)[-1]) < 1e-6 for tick in ticks), "a leaf drifts"
         sizes = [leaf.size(tick) for tick in ticks]
         assert sizes == sorted(sizes), "a leaf shrinks while it's on the vine"
+        if born + UNFOLDING < min(stem.gone - CUT_FADE, stem.withered, picture.scene["days"] * TICKS_PER_DAY):
+            length, width = leaf.scale.at(born + UNFOLDING)
+            assert 0 == sizes[0] and 0.6 < length == abs(width) == sizes[-1], "a leaf never opens"
         check_fall(picture, leaf, falls)
 
 
@@ -192,7 +207,9 @@ def check(scene):
         check_animations(picture)
         check_walls(picture)
         check_lengths(picture)
-        check_cuts(picture, check_one_piece(picture))
+        parents = check_one_piece(picture)
+        check_widths(picture, parents)
+        check_cuts(picture, parents)
         check_leaves(picture)
         check_flowers(picture)
     except Exception:
