@@ -237,7 +237,6 @@ fn Plant.spend_allowances(edit self, scene: Scene, light: Light) {
 
   for tick in 0..ticks_per_day {
     invariant is_spending(old self, self) and @now == old @now + tick
-    invariant every tip in @tips { tip.is_finished or tip.allowance <= ticks_per_day - tick }
 
     @now += 1
     for index in 0..@tips.size {

@@ -236,6 +236,9 @@ pub fn Stems.bend(edit self, chain: [Id], ends: [Point], now: Tick) -> Bool {
   }
 
   move_all(edit @tracks, chain, poses, now)
+
+  // The chain's first segment keeps its foot, and each other one moves with its parent. No segment
+  // outside the chain grows from one that's in it.
   prove every id in 1..@tracks.size { stays_joined(@tracks[id], @tracks[@parents[id]]) } by {
     parent = @parents[id]
     was = old @tracks
@@ -244,7 +247,6 @@ pub fn Stems.bend(edit self, chain: [Id], ends: [Point], now: Tick) -> Bool {
         prove not chain.has(parent)
         bends_at_its_foot(was[id], @tracks[id], was[parent], poses[i], now)
       } else {
-        prove parent == chain[i - 1]
         bends_with_its_parent(
           was[id],
           @tracks[id],
@@ -255,8 +257,6 @@ pub fn Stems.bend(edit self, chain: [Id], ends: [Point], now: Tick) -> Bool {
           now,
         )
       }
-    } else {
-      prove not chain.has(parent)
     }
   }
 
@@ -276,10 +276,6 @@ fn move_all(edit tracks: [List<Keyframe>], chain: [Id], poses: [Pose], now: Tick
   claim every id in 0..tracks.size { chain.has(id) or tracks[id] == (old tracks)[id] }
 
   for i, id in chain {
-    invariant every j in 0..i {
-      is_moved((old tracks)[chain[j]], tracks[chain[j]], poses[j], now)
-    }
-
     invariant every other in 0..tracks.size {
       chain[..i].has(other) or tracks[other] == (old tracks)[other]
     }

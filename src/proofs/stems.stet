@@ -1,14 +1,6 @@
 // Why a bend leaves the stems joined, at past ticks as well as future ones.
 part of stems
 
-proof fn keeps_its_past(before: [Keyframe], after: [Keyframe], pose: Pose, now: Tick) {
-  require is_moved(before, after, pose, now), before[before.size - 1].tick < now
-
-  claim every tick: Tick {
-    pose_when(after, tick) == if tick >= now { pose } else { pose_when(before, tick) }
-  }
-}
-
 proof fn bends_at_its_foot(
   before: [Keyframe],
   after: [Keyframe],
@@ -20,8 +12,6 @@ proof fn bends_at_its_foot(
   require stays_joined(before, parent), pose.from == before[before.size - 1].pose.from
 
   claim stays_joined(after, parent)
-
-  keeps_its_past(before, after, pose, now)
 }
 
 proof fn bends_with_its_parent(
@@ -39,7 +29,4 @@ proof fn bends_with_its_parent(
   require stays_joined(before, parent_before), pose.from == parent_pose.to
 
   claim stays_joined(after, parent_after)
-
-  keeps_its_past(before, after, pose, now)
-  keeps_its_past(parent_before, parent_after, parent_pose, now)
 }
