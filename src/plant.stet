@@ -127,6 +127,19 @@ fn Plant.prune(edit self, pruning: Pruning) {
   claim if @cuts.last()?.woken is some(bud) { @tips.last()?.shoot.tip == bud }
   claim every tip in @tips { @tree.is_living(tip.shoot.tip) }
 
+  // That bud slept below the cut, and no sleeping bud was nearer.
+  claim if @cuts.last() is some(Cut { segment: some(cut), woken, .. }) {
+    (woken is not some(bud)
+        or (bud < cut
+          and is_beyond(@tree.parents, cut, bud)
+          and (old @tree.buds)[bud] is :sleeping))
+      and every id in 0..cut {
+        if is_beyond(@tree.parents, cut, id) and (old @tree.buds)[id] is :sleeping {
+          woken is some(bud) and id <= bud
+        }
+      }
+  }
+
   segment = segment_to_cut(@tree, @stems, pruning.at)
   woken = if segment is some(id) { @tree.prune(id, @now) } else { none }
   @cuts.push(Cut { day: pruning.day, segment, woken })
