@@ -15,12 +15,12 @@
 5. Pruning wakes the nearest sleeping bud below the cut, and no other.
 6. The vine stays in one piece: nothing lives on beyond a dead stem, and no stem comes loose.
 7. The same scene always gives the same picture.
+8. Every segment is 5 pixels long, on a pole too, and a tip grows at most six in a day. A segment's
+   ends are rounded to a tenth of a pixel, so it may measure from 4.85 to 5.15.
 
 ## Other rules that a user would notice
 - The seed holds 1,200 units, and a 5-pixel segment costs 10, with its leaf and later thickening.
   An unshaded leaf gathers 9 a day in ordinary daylight, and each leaf in the way takes 40% of that.
-- A segment is 5 pixels long on a pole too, so a tip grows up to 30 a day. Its ends are rounded to a
-  tenth of a pixel, so it may measure from 4.85 to 5.15.
 - The buds share the day's income. The store only tops that up to one tip's growth on a lean day.
 - Among equally lit buds, growing tips go first, oldest first, and then sleeping buds.
 - A sleeping bud only asks for energy now and then: more often in good light, and not if it's
@@ -34,6 +34,7 @@
 - A branch withers after 12 days in a row in which its best leaf gets at most 21% of daylight and at
   most a quarter of what the vine's best leaf gets. A growing leader is spared, unless no leaf has
   any light. Withered stems turn brown, drop their leaves and later crumble.
+- A leaf that's cut off falls at once, and from then on neither gathers energy nor casts shade.
 - A root on a floor or against a wall is moved up to 5 pixels clear of it.
 - Leaves may lie over a wall. Flowers mark good light, and cost nothing.
 - The picture has a frame of 26 pixels around the room, and rests for 10 days' time before it loops.
