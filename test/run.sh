@@ -33,3 +33,8 @@ expect_text err 'no such file or folder'
 
 expect_exit 0 "$PROGRAM" --help
 expect_text out usage
+
+# The picture never overwrites the scene.
+cp cell.json kept.json
+expect_exit 2 "$PROGRAM" - --out cell.json < cell.json
+cmp cell.json kept.json
