@@ -34,7 +34,25 @@ expect_text err 'no such file or folder'
 expect_exit 0 "$PROGRAM" --help
 expect_text out usage
 
-# The picture never overwrites the scene.
+# The picture never overwrites the scene, however that's read and whatever either is called.
 cp cell.json kept.json
-expect_exit 2 "$PROGRAM" - --out cell.json < cell.json
-cmp cell.json kept.json
+ln -s cell.json soft.json
+ln cell.json hard.json
+names='cell.json ./cell.json soft.json hard.json'
+for target in $names; do
+  for source in $names - /dev/stdin; do
+    expect_exit 2 "$PROGRAM" $source --out $target < cell.json
+    expect_text err 'would overwrite the scene'
+    cat cell.json | expect_exit 2 "$PROGRAM" $source --out $target
+    expect_text err 'would overwrite the scene'
+    cmp $target kept.json
+  done
+done
+
+# Whatever is wrong with the output, it's reported as a failure to write.
+mkdir folder
+ln -s loop loop
+for target in folder nowhere/cell.svg cell.json/cell.svg loop "$(printf '%0300d' 0)"; do
+  expect_exit 3 "$PROGRAM" cell.json --out "$target"
+  expect_exit 3 "$PROGRAM" - --out "$target" < cell.json
+done
