@@ -37,4 +37,5 @@
 - A leaf that's cut off falls at once, and from then on neither gathers energy nor casts shade.
 - A root on a floor or against a wall is moved up to 5 pixels clear of it.
 - Leaves may lie over a wall. Flowers mark good light, and cost nothing.
+- `--out` is refused, with exit code 2, if that file holds the very scene that was read.
 - The picture has a frame of 26 pixels around the room, and rests for 10 days' time before it loops.

@@ -25,14 +25,10 @@ Options is cli.Cli {
 // The ways that a run can fail. Each one holds the message for the user.
 type Failure = bad_scene(Text) | read_failed(Text) | write_failed(Text)
 
-fn read_scene(options: Options) -> List<u8> {
-  if options.scene.path() is some(input)
-      and options.out is some(out)
-      and io.is_same_file(input, out.path()) {
-    fail Failure.read_failed("--out would overwrite the scene")
-  }
-
-  io.reader_or_stdin(options.scene.path()).read_all()
+// This goes by what the file holds, since a scene that comes through a pipe has no name to compare.
+fn holds_scene(path: Path, source: [u8]) -> Bool {
+  stat = io.stat(path) else return false
+  stat.kind is :file and stat.size > 0 and stat.size == source.size and io.read(path) == source
 }
 
 // This uses no port, so the same scene and speed always give the same picture.
@@ -44,7 +40,15 @@ fn render(source: [u8], speed: Speed) -> (Text, List<plant.Cut>) uses nothing {
 }
 
 fn run(options: Options) {
-  source = read_scene(options) catch io.Error(e) { fail Failure.read_failed("{e}") }
+  source = (io.reader_or_stdin(options.scene.path()).read_all()) catch e {
+    fail Failure.read_failed("{e}")
+  }
+
+  if options.out is some(out) {
+    is_scene = holds_scene(out.path(), source) catch e { fail Failure.write_failed("{e}") }
+    if is_scene { fail Failure.read_failed("--out would overwrite the scene") }
+  }
+
   (svg, cuts) = render(source, options.speed)
   for cut in cuts { warn_if_fruitless(cut) }
 

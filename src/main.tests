@@ -41,6 +41,14 @@ test "the picture never overwrites the scene" with scenarios {
   })
 }
 
+test "the picture replaces any other file, even one of the scene's size" with scenarios {
+  with_tool(() => {
+    other = cell.replace(`"days": 6`, `"days": 7`)
+    expect run_command("- -o cell.json", input: other).exit_code == 0
+    expect read_file("cell.json") == run_command("-", input: other).stdout
+  })
+}
+
 test "--speed sets how long the loop takes" with scenarios {
   with_tool(() => {
     // Six days of growth, and a rest as long as ten more.
