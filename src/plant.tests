@@ -98,6 +98,15 @@ test "a tip that takes a pole by its end doesn't leap onto it" {
   }
 }
 
+test "a pole in the next room doesn't draw the vine away from the light" {
+  setting = room_with(
+    `"root": [140, 200], "days": 7, "walls": [{"x": 150, "y": 0, "width": 10, "height": 200}], `
+      + `"poles": [{"from": [165, 200], "to": [165, 0]}], `
+      + `"openings": [{"x": 30, "y": 140, "width": 40, "height": 60}]`
+  )
+  expect grown(Scene { ..setting, seed: each(1..=5) }).reaches_an_opening(setting)
+}
+
 fn Plant.branch_count(self) -> Int { @tree.buds.count(bud => bud is :awake) }
 
 test "a vine branches more in better light" {
