@@ -1,4 +1,4 @@
-import ./generated { Features, Spot }
+import ./generated { Features, Spot, Step }
 import ./scene { Opening }
 
 // A room of 300 by 200 pixels with these other fields.
@@ -105,6 +105,52 @@ test "a pole in the next room doesn't draw the vine away from the light" {
       + `"openings": [{"x": 30, "y": 140, "width": 40, "height": 60}]`
   )
   expect grown(Scene { ..setting, seed: each(1..=5) }).reaches_an_opening(setting)
+}
+
+// A vine in a cell at (50, 50), 150 pixels square, whose four walls are this thick.
+fn in_a_cell(thickness: Int, root: Spot, window: Spot, poles: Str) -> Plant {
+  near = 50 - thickness
+  long = 150 + 2 * thickness
+  sides = [
+    (near, near, thickness, long),
+    (200, near, thickness, long),
+    (near, near, long, thickness),
+    (near, 200, long, thickness),
+  ]
+  walls = sides.map(
+    ((x, y, width, height)) => "\{\"x\": {x}, \"y\": {y}, \"width\": {width}, \"height\": {height}}"
+  )
+  text = """
+    \{"width": 250, "height": 250, "days": 20, "root": [{50 + root.x * 10}, {50 + root.y * 10}],
+    "walls": [{walls.join(",")}], "poles": [{poles}],
+    "openings": [\{"x": {50 + window.x * 9}, "y": {50 + window.y * 9}, "width": 15, "height": 15}]}
+    """
+  grown(scene.parse(text))
+}
+
+test "no pole outside a sealed cell changes the vine in it" (
+  root: Spot,
+  window: Spot,
+  extra_thickness: Step,
+  from: Spot,
+  to: Spot,
+) {
+  set_time_limit(120s)
+  thickness = 1 + extra_thickness
+
+  // There's a pole on each side. An end's x is along the wall, and its y is out from it.
+  ends = [from, to].map(end => {
+    along = 50 + end.x * 10
+    out = thickness + end.y * 2
+    [[along, 50 - out], [along, 200 + out], [50 - out, along], [200 + out, along]]
+  })
+
+  poles = List.filled_by(
+    if from == to { 0 } else { 4 },
+    side => "\{\"from\": {ends[0][side]}, \"to\": {ends[1][side]}}",
+  )
+  expect in_a_cell(thickness, root, window, poles.join(",")).stems
+    == in_a_cell(thickness, root, window, "").stems
 }
 
 fn Plant.branch_count(self) -> Int { @tree.buds.count(bud => bud is :awake) }
