@@ -80,10 +80,10 @@ pub fn Shoot.leader(origin: Origin, edit rng: Rng) -> Shoot {
 }
 
 // A side shoot is short, and turns away from the pole that its parent is on.
-pub fn Shoot.side(origin: Origin, poles: [Pole], edit rng: Rng) -> Shoot {
+pub fn Shoot.side(origin: Origin, poles: [Pole], room: Room, edit rng: Rng) -> Shoot {
   var shoot = Shoot.leader(origin, edit rng)
   shoot.full_length = bud_spacing * rng.between(2, 7) + 2
-  shoot.used_poles = poles.filter(pole => is_in_reach(pole, origin.position))
+  shoot.used_poles = poles.filter(pole => is_in_reach(pole, room, origin.position))
   shoot
 }
 
@@ -151,7 +151,7 @@ fn Shoot.stiffen(edit self) {
 // Where the tip would like to go, by the light, its own weight and the support that it has found.
 // The longer the answer, the more sharply it turns.
 fn Shoot.pull(self, end: Point, toward_light: Vec, room: Room, poles: [Pole]) -> Vec {
-  if way_to_pole(poles, end.pixels(), toward_light) is some(way) { return way * 2.2 }
+  if way_to_pole(poles, room, end.pixels(), toward_light) is some(way) { return way * 2.2 }
 
   // A side shoot arches out first, or it would only run along the wall beside its parent.
   may_cling = @is_leader() or @length > hanging_span
@@ -195,7 +195,7 @@ pub fn Shoot.options(
   toward_light = light.source_direction(end)
   poles = scene.poles.filter(pole => not @used_poles.has(pole))
   var steps = List<Step>()
-  held = grip(@twine, poles, end.pixels(), toward_light)
+  held = grip(@twine, poles, scene.room, end.pixels(), toward_light)
   if held?.next(end.pixels(), toward_light) is some(twine) {
     way = (twine.position() - end.pixels()).normalize() else panic("it's at least a segment away")
     steps.push(Step { ..step_from(end, way, :twining(twine)), heading: twine.course })

@@ -12,7 +12,7 @@ fn stamina(is_leader: Bool, x: F64, heading: Vec, seed_number: Int = 1) -> Int? 
   var shoot = if is_leader {
     Shoot.leader(origin, edit rng)
   } else {
-    Shoot.side(origin, [], edit rng)
+    Shoot.side(origin, [], room, edit rng)
   }
 
   var end = Point.nearest(origin.position)

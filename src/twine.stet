@@ -2,7 +2,8 @@
 // passes in front of the pole and behind it by turns.
 import math { pi, tau }
 import vectors { vec2 }
-import ./room { Vec }
+import ./light { beam_length }
+import ./room { Room, Vec }
 import ./scene { Pole }
 import ./stems { segment_length }
 
@@ -11,6 +12,9 @@ import ./stems { segment_length }
 const radius = 7.5
 const rise = 4.2
 const reach = 38.0
+
+// A tip that's making for a pole aims this far along it.
+const lead = 4.0 * rise
 
 const segments_per_turn = 11.0
 
@@ -50,23 +54,47 @@ fn nearest_along(pole: Pole, position: Vec) -> F64 {
   (position - pole.foot).dot(pole.axis).clamp(0.0, pole.length)
 }
 
-fn distance_to(pole: Pole, position: Vec) -> F64 {
-  (pole.foot + pole.axis * nearest_along(pole, position) - position).length()
+fn nearest_point(pole: Pole, position: Vec) -> Vec {
+  pole.foot + pole.axis * nearest_along(pole, position)
 }
 
-pub fn is_in_reach(pole: Pole, position: Vec) -> Bool { distance_to(pole, position) <= reach }
+// Whether no wall lies between two points. With half a pixel of slack, `to` may be on a wall's
+// face.
+fn is_in_sight(room: Room, from: Vec, to: Vec) -> Bool {
+  way = (to - from).normalize() else return true
+  beam_length(room, from, way) > (to - from).length() - 0.5
+}
+
+fn is_within(distance: F64, pole: Pole, room: Room, position: Vec) -> Bool {
+  nearest = nearest_point(pole, position)
+  (nearest - position).length() <= distance and is_in_sight(room, position, nearest)
+}
+
+pub fn is_in_reach(pole: Pole, room: Room, position: Vec) -> Bool {
+  is_within(reach, pole, room, position)
+}
 
 // Where a tip at `position` would join the best pole within `distance`. A pole is only worth taking
-// if there's enough of it left, and it leads the right way.
-fn best_within(distance: F64, poles: [Pole], position: Vec, toward_light: Vec) -> Twine? {
+// if there's enough of it left on this side of any wall, and it leads the right way.
+fn best_within(
+  distance: F64,
+  poles: [Pole],
+  room: Room,
+  position: Vec,
+  toward_light: Vec,
+) -> Twine? {
   twines = poles.filter_map(pole => {
     along = nearest_along(pole, position)
     is_forward = pole.axis.dot(goal(toward_light)) > 0.0
     remaining = if is_forward { pole.length - along } else { along }
-    if distance_to(pole, position) > distance or remaining < 4.0 * rise { return none }
+    if remaining < lead or not is_within(distance, pole, room, position) { return none }
+    course = if is_forward { pole.axis } else { -pole.axis }
+    if not is_in_sight(room, position, nearest_point(pole, position) + course * lead) {
+      return none
+    }
 
     angle = ((position - pole.foot).dot(pole.axis.perpendicular()) / radius).clamp(-1.0, 1.0).asin()
-    some(Twine { pole, course: if is_forward { pole.axis } else { -pole.axis }, along, angle })
+    some(Twine { pole, course, along, angle })
   })
 
   twines.max_by(twine => twine.course.dot(goal(toward_light)))
@@ -74,17 +102,21 @@ fn best_within(distance: F64, poles: [Pole], position: Vec, toward_light: Vec) -
 
 // The grip of a tip at `position`. It keeps the one that it has, unless it touches a clearly better
 // pole.
-pub fn grip(current: Twine?, poles: [Pole], position: Vec, toward_light: Vec) -> Twine? {
-  touched = best_within(radius + 1.0, poles, position, toward_light) else return current
+pub fn grip(
+  current: Twine?,
+  poles: [Pole],
+  room: Room,
+  position: Vec,
+  toward_light: Vec,
+) -> Twine? {
+  touched = best_within(radius + 1.0, poles, room, position, toward_light) else return current
   held = current else return touched
   is_better = (touched.course - held.course).dot(goal(toward_light)) > 0.1
   if is_better { touched } else { held }
 }
 
 // A unit vector toward a pole that a tip at `position` can reach by circling.
-pub fn way_to_pole(poles: [Pole], position: Vec, toward_light: Vec) -> Vec? {
-  twine = try best_within(reach, poles, position, toward_light)
-  (
-    twine.pole.foot + twine.pole.axis * twine.along + twine.course * (4.0 * rise) - position
-  ).normalize()
+pub fn way_to_pole(poles: [Pole], room: Room, position: Vec, toward_light: Vec) -> Vec? {
+  twine = try best_within(reach, poles, room, position, toward_light)
+  (twine.pole.foot + twine.pole.axis * twine.along + twine.course * lead - position).normalize()
 }
