@@ -98,6 +98,19 @@ test "a tip that takes a pole by its end doesn't leap onto it" {
   }
 }
 
+// Whether a vine climbs a pole to a skylight, past a ledge that ends `gap` pixels from it.
+fn climbs_past_a_ledge(gap: Int, top: Int, is_on_the_left: Bool) -> Bool {
+  setting = scene.parse("""
+    \{"width": 400, "height": 400, "root": [200, 400], "days": 20,
+    "walls": [\{"x": {if is_on_the_left { 0 } else { 200 + gap }}, "y": {top}, "width": {200 - gap}, "height": 26}],
+    "poles": [\{"from": [200, 400], "to": [200, 0]}],
+    "openings": [\{"x": 150, "y": 0, "width": 100, "height": 10}]}
+    """)
+  grown(setting).reaches_an_opening(setting)
+}
+
+test "a tip that brushes a ledge goes on up its pole" { expect climbs_past_a_ledge(8, 300, true) }
+
 test "a pole in the next room doesn't draw the vine away from the light" {
   setting = room_with(
     `"root": [140, 200], "days": 7, "walls": [{"x": 150, "y": 0, "width": 10, "height": 200}], `
