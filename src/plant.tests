@@ -98,18 +98,51 @@ test "a tip that takes a pole by its end doesn't leap onto it" {
   }
 }
 
-// Whether a vine climbs a pole to a skylight, past a ledge that ends `gap` pixels from it.
-fn climbs_past_a_ledge(gap: Int, top: Int, is_on_the_left: Bool) -> Bool {
-  setting = scene.parse("""
+fn Plant.first_shoot(self) -> List<Id> {
+  var chain: List<Id> = [seed]
+  for id in @ids()[1..] {
+    if chain.last() == @tree.parents[id] { chain.push(id) }
+  }
+
+  chain
+}
+
+// A pole leads to a skylight, past a ledge that ends `gap` pixels from it.
+fn past_a_ledge(gap: Int, top: Int, is_on_the_left: Bool) -> Scene {
+  scene.parse("""
     \{"width": 400, "height": 400, "root": [200, 400], "days": 20,
     "walls": [\{"x": {if is_on_the_left { 0 } else { 200 + gap }}, "y": {top}, "width": {200 - gap}, "height": 26}],
     "poles": [\{"from": [200, 400], "to": [200, 0]}],
     "openings": [\{"x": 150, "y": 0, "width": 100, "height": 10}]}
     """)
-  grown(setting).reaches_an_opening(setting)
 }
 
-test "a tip that brushes a ledge goes on up its pole" { expect climbs_past_a_ledge(8, 300, true) }
+test "a tip that brushes a ledge goes on up its pole" {
+  setting = past_a_ledge(8, 300, true)
+  expect grown(setting).reaches_an_opening(setting)
+}
+
+test "once past a ledge, a leader climbs on, however near that was and at any turn of the helix" {
+  set_time_limit(120s)
+  top = 250 + 10 * each(0..5)
+  setting = past_a_ledge(each(0..=13), top, each(true, false))
+  plant = grown(setting)
+
+  // A tip that meets the underside head on may be turned back, and never get past.
+  is_past = plant.first_shoot().any(id => plant.stems.end(id).y < (top + 26) * 10)
+  expect plant.reaches_an_opening(setting) or not is_past
+}
+
+test "a vine climbs a pole that leaves the floor at any slant" {
+  set_time_limit(120s)
+  top = 20 * each(1..=7)
+  setting = scene.parse("""
+    \{"width": 700, "height": 300, "root": [{30 + 10 * each(0..=3)}, 300], "days": 24,
+    "poles": [\{"from": [30, 300], "to": [480, {top}]}],
+    "openings": [\{"x": 460, "y": {top - 20}, "width": 40, "height": 40}]}
+    """)
+  expect grown(setting).reaches_an_opening(setting)
+}
 
 test "a pole in the next room doesn't draw the vine away from the light" {
   setting = room_with(
