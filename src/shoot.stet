@@ -54,9 +54,10 @@ pub type Shoot {
   wander: F64 = 0.0,       // how sharply it's veering, in radians for each segment
   soft: List<Joint> = [],  // from the oldest to the tip
   twine: Twine? = none,
-  used_poles: List<Pole> = [],  // It never goes back to one, or it would tie itself in knots.
-  phase: F64,                   // where the tip is in its circle
-  swing: F64 = 0.0,             // how far the circling has turned the tip, in radians
+  used_poles: List<Pole> = [],   // those that it has let go of by itself
+  lost_grips: List<Twine> = [],  // the places where it has come off a pole
+  phase: F64,                    // where the tip is in its circle
+  swing: F64 = 0.0,              // how far the circling has turned the tip, in radians
 }
 
 // A place where the next segment could end.
@@ -183,6 +184,14 @@ fn Shoot.way_along_wall(self, way_to_wall: Vec, toward_light: Vec) -> Vec? {
   if is_floor and @detour > 5 { along * along.dot(@heading).sign() } else { none }
 }
 
+// A tip that a wall pushes off its pole may take hold again further on. But it never goes back, or
+// it would tie itself in knots.
+fn Shoot.may_take(self, pole: Pole, position: Vec) -> Bool {
+  @twine?.pole != pole
+    and not @used_poles.has(pole)
+    and @lost_grips.all(lost => lost.pole != pole or lost.is_passed_by(position))
+}
+
 // The steps that the tip would take from `end`, best first: on around its pole, straight ahead, or
 // turned aside because a wall is in the way.
 pub fn Shoot.options(
@@ -193,10 +202,12 @@ pub fn Shoot.options(
   edit rng: Rng,
 ) -> List<Step> {
   toward_light = light.source_direction(end)
-  poles = scene.poles.filter(pole => not @used_poles.has(pole))
+  poles = scene.poles.filter(pole => @may_take(pole, end.pixels()))
   var steps = List<Step>()
   held = grip(@twine, poles, scene.room, end.pixels(), toward_light)
-  if held?.next(end.pixels(), toward_light) is some(twine) {
+  onward = held?.next(end.pixels(), toward_light)
+  if @twine is some(had) and onward?.pole != had.pole { @used_poles.push(had.pole) }
+  if onward is some(twine) {
     way = (twine.position() - end.pixels()).normalize() else panic("it's at least a segment away")
     steps.push(Step { ..step_from(end, way, :twining(twine)), heading: twine.course })
   }
@@ -225,8 +236,8 @@ pub fn Shoot.advance(edit self, id: Id, step: Step, room: Room, light: Light, no
   @length += 1
   @heading = turned(step.heading, -@swing)
   @soft.push(Joint { id, heading: @heading, born: now })
+  if @twine is some(had) and step.kind is not :twining(_) { @lost_grips.push(had) }
   @twine = if step.kind is :twining(twine) { twine } else { none }
-  if @twine is some(twine) { @used_poles.push_unique(twine.pole) }
 
   glow = light.glow_at(step.to)
   @detour = if glow > @best_glow or @twine is not none { 0 } else { @detour + 1 }

@@ -54,6 +54,11 @@ fn nearest_along(pole: Pole, position: Vec) -> F64 {
   (position - pole.foot).dot(pole.axis).clamp(0.0, pole.length)
 }
 
+// Whether `position` is further on along the pole than this place.
+pub fn Twine.is_passed_by(self, position: Vec) -> Bool {
+  (position - @position()).dot(@course) > 0.0
+}
+
 fn nearest_point(pole: Pole, position: Vec) -> Vec {
   pole.foot + pole.axis * nearest_along(pole, position)
 }
