@@ -38,3 +38,17 @@ test "a leader stops if it hangs too far, or gets no nearer to the light" {
 test "a side shoot is short, however well it's doing" {
   expect stamina(false, 5, up, each(1..=20)) is some(length) and 12 <= length <= 37
 }
+
+// Whether a side shoot that starts `away` pixels to the right of a pole twines once it touches it.
+fn takes_the_pole(away: Int) -> Bool {
+  setting = scene.parse(
+    `{"width": 200, "height": 200, "root": [9, 200], "poles": [{"from": [100, 200], "to": [100, 0]}]}`
+  )
+  origin = Origin { bud: 0, position: vec2(F64(100 + away), 150.0), heading: up, span: 0 }
+  var rng = random.new(1)
+  var shoot = Shoot.side(origin, setting.poles, setting.room, edit rng)
+  steps = shoot.options(Point { x: 1030, y: 1000 }, setting, Light(setting.room, []), edit rng)
+  steps[0].kind is :twining(_)
+}
+
+test "a side shoot twines around a pole that stands beside its parent" { expect takes_the_pole(25) }
