@@ -52,3 +52,8 @@ fn takes_the_pole(away: Int) -> Bool {
 }
 
 test "a side shoot twines around a pole that stands beside its parent" { expect takes_the_pole(25) }
+
+test "a side shoot twines around any pole that it touches, unless it started on that pole" {
+  away = each(-60..=60)
+  expect takes_the_pole(away) == (away.abs() > 8)
+}
