@@ -9,7 +9,7 @@ import ./room { Point, Room, Vec }
 import ./scene { Pole, Scene }
 import ./stems { Stems, segment_length }
 import ./tree { Id, Tick }
-import ./twine { Twine, grip, is_in_reach, way_to_pole }
+import ./twine { Twine, grip, is_touching, way_to_pole }
 
 // Every so many segments along a shoot, there's a leaf with a sleeping bud beside it.
 pub const bud_spacing = 5
@@ -84,7 +84,7 @@ pub fn Shoot.leader(origin: Origin, edit rng: Rng) -> Shoot {
 pub fn Shoot.side(origin: Origin, poles: [Pole], room: Room, edit rng: Rng) -> Shoot {
   var shoot = Shoot.leader(origin, edit rng)
   shoot.full_length = bud_spacing * rng.between(2, 7) + 2
-  shoot.used_poles = poles.filter(pole => is_in_reach(pole, room, origin.position))
+  shoot.used_poles = poles.filter(pole => is_touching(pole, room, origin.position))
   shoot
 }
 

@@ -13,6 +13,9 @@ const radius = 7.5
 const rise = 4.2
 const reach = 38.0
 
+// A stem this near to a pole is touching it.
+const touch = radius + 1.0
+
 // A tip that's making for a pole aims this far along it.
 const lead = 4.0 * rise
 
@@ -75,8 +78,8 @@ fn is_within(distance: F64, pole: Pole, room: Room, position: Vec) -> Bool {
   (nearest - position).length() <= distance and is_in_sight(room, position, nearest)
 }
 
-pub fn is_in_reach(pole: Pole, room: Room, position: Vec) -> Bool {
-  is_within(reach, pole, room, position)
+pub fn is_touching(pole: Pole, room: Room, position: Vec) -> Bool {
+  is_within(touch, pole, room, position)
 }
 
 // Where a tip at `position` would join the best pole within `distance`. A pole is only worth taking
@@ -114,7 +117,7 @@ pub fn grip(
   position: Vec,
   toward_light: Vec,
 ) -> Twine? {
-  touched = best_within(radius + 1.0, poles, room, position, toward_light) else return current
+  touched = best_within(touch, poles, room, position, toward_light) else return current
   held = current else return touched
   is_better = (touched.course - held.course).dot(goal(toward_light)) > 0.1
   if is_better { touched } else { held }
