@@ -476,8 +476,27 @@ fn Plant.plain_cut(self, at: Vec?) -> Id? {
   longest[max(longest.size / 3, 1) - 1]
 }
 
+// This walks along each living stem, a tenth of a pixel at a time.
+fn Plant.expect_no_stem_nearer(self, cut: Id, place: Vec) {
+  distances = @ids().map(id => {
+    pose = @stems.pose(id)
+    var least = F64.infinity()
+    for step in 0..=50 {
+      least =
+        min(least, (pose.from.pixels().mix(pose.to.pixels(), F64(step) / 50.0) - place).length())
+    }
+
+    least
+  })
+
+  for id in @ids()[1..] {
+    expect not @is_on_the_vine(id) or distances[cut] <= distances[id] + 0.1
+  }
+}
+
 fn Plant.make_a_checked_cut(edit self, pruning: Pruning) {
   segment = @plain_cut(pruning.at)
+  if segment is some(id) and pruning.at is some(place) { @expect_no_stem_nearer(id, place) }
   below = if segment is some(id) { @stem_below(id)[1..] + [seed] } else { List<Id>() }
   woken = below.first_where(id => @tree.buds[id] is :sleeping)
   spared = @tips.filter(tip => not @stem_below(tip.shoot.tip).any(id => segment == id))
@@ -510,6 +529,19 @@ const dungeon: [u8] = embed "../scenes/dungeon.json"
 test "in the dungeon, each day's income, growth and cuts are the model's" {
   set_time_limit(120s)
   expect grow_beside_the_model(Scene { ..scene.parse(dungeon), seed: each(1..=3) }) >= 10
+}
+
+test "wherever a cut is aimed in a thicket, no living stem is nearer than the one that it takes" {
+  set_time_limit(120s)
+  thicket = grown(Scene { ..under_a_skylight(100), days: 40 })
+  for leaf in thicket.leaves {
+    var plant = copy thicket
+    plant.make_a_checked_cut(Pruning { day: 40, at: thicket.stems.end(leaf.segment).pixels() })
+    plant.make_a_checked_cut(Pruning {
+      day: 40,
+      at: Point.nearest(thicket.middle_of(leaf)).pixels(),
+    })
+  }
 }
 
 test "in any room, each day's income, growth and cuts are the model's" (
