@@ -462,13 +462,21 @@ fn Plant.stem_below(self, id: Id) -> List<Id> {
   way
 }
 
+fn square_between(a: Point, b: Point) -> Int { (a.x - b.x).pow(2) + (a.y - b.y).pow(2) }
+
 // Where the shears should fall. A tie goes to the older segment.
-fn Plant.plain_cut(self, at: Vec?) -> Id? {
+fn Plant.plain_cut(self, at: Point?) -> Id? {
   living = @ids()[1..].filter(id => @is_on_the_vine(id))
   if at is some(place) {
     return living.min_by(id => {
       pose = @stems.pose(id)
-      (pose.from.pixels().mix(pose.to.pixels(), 0.5) - place).length()
+
+      // These are the squares of a triangle's sides, and Heron's formula gives that of its height.
+      a = square_between(place, pose.from)
+      b = square_between(place, pose.to)
+      base = square_between(pose.from, pose.to)
+      height = (4 * a * b - (a + b - base).pow(2)) / (4 * base)
+      if (a - b).abs() >= base { min(a, b) } else { height }
     })
   }
 
@@ -496,7 +504,10 @@ fn Plant.expect_no_stem_nearer(self, cut: Id, place: Vec) {
 
 fn Plant.make_a_checked_cut(edit self, pruning: Pruning) {
   segment = @plain_cut(pruning.at)
-  if segment is some(id) and pruning.at is some(place) { @expect_no_stem_nearer(id, place) }
+  if segment is some(id) and pruning.at is some(place) {
+    @expect_no_stem_nearer(id, place.pixels())
+  }
+
   below = if segment is some(id) { @stem_below(id)[1..] + [seed] } else { List<Id>() }
   woken = below.first_where(id => @tree.buds[id] is :sleeping)
   spared = @tips.filter(tip => not @stem_below(tip.shoot.tip).any(id => segment == id))
@@ -536,11 +547,8 @@ test "wherever a cut is aimed in a thicket, no living stem is nearer than the on
   thicket = grown(Scene { ..under_a_skylight(100), days: 40 })
   for leaf in thicket.leaves {
     var plant = copy thicket
-    plant.make_a_checked_cut(Pruning { day: 40, at: thicket.stems.end(leaf.segment).pixels() })
-    plant.make_a_checked_cut(Pruning {
-      day: 40,
-      at: Point.nearest(thicket.middle_of(leaf)).pixels(),
-    })
+    plant.make_a_checked_cut(Pruning { day: 40, at: thicket.stems.end(leaf.segment) })
+    plant.make_a_checked_cut(Pruning { day: 40, at: Point.nearest(thicket.middle_of(leaf)) })
   }
 }
 

@@ -1,11 +1,11 @@
 // Chooses where the shears fall.
-import ./room { Vec }
+import ./room { Point }
 import ./stems { Stems }
 import ./tree { Id, Tree, seed }
 
 // The living segment that's nearest to `at`. With no place given, it's the one that takes the last
 // third off the longest stem. Returns none if no stem is alive.
-pub fn segment_to_cut(tree: Tree, stems: Stems, at: Vec?) -> Id? {
+pub fn segment_to_cut(tree: Tree, stems: Stems, at: Point?) -> Id? {
   claim if result is some(id) { seed < id < tree.size() and tree.is_living(id) }
   claim if result is none {
     every id in 1..tree.size() { not tree.is_living(id) }
@@ -13,9 +13,7 @@ pub fn segment_to_cut(tree: Tree, stems: Stems, at: Vec?) -> Id? {
 
   living = List.filled_by(tree.size(), id => id).filter(id => id != seed and tree.is_living(id))
   if at is some(place) {
-    return living.min_by(
-      id => (stems.pose(id).from.pixels().mix(stems.end(id).pixels(), 0.5) - place).length()
-    )
+    return living.min_by(id => stems.pose(id).squared_distance(place))
   }
 
   var depths = List.filled(tree.size(), 0)

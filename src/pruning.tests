@@ -1,4 +1,4 @@
-import ./room { Point, Rect, Room }
+import ./room { Rect, Room }
 
 test "a cut that's aimed at one of two stems spares the other" {
   room = Room { bounds: Rect.of_pixels(0, 0, 100, 100), walls: [] }
@@ -10,5 +10,5 @@ test "a cut that's aimed at one of two stems spares the other" {
       and tree.sprout(parent, false) is not none
   }
 
-  expect segment_to_cut(tree, stems, Point { x: 510, y: 830 }.pixels()) == 4
+  expect segment_to_cut(tree, stems, Point { x: 510, y: 830 }) == 4
 }

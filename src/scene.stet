@@ -49,7 +49,7 @@ pub data Pole { foot: Vec, axis: Vec, length: F64 }
 // `sun` is a unit vector along the sunbeam, and a brightness of 1 is ordinary daylight.
 pub data Opening { area: Rect, sun: Vec, brightness: F64 }
 
-pub data Pruning { day: Day, at: Vec? }
+pub data Pruning { day: Day, at: Point? }
 
 pub data Scene {
   room: Room,
@@ -86,7 +86,7 @@ pub fn parse(source: [u8]) -> Scene {
     openings,
     prunings: file.prunings.map(entry => Pruning {
       day: entry.day,
-      at: entry.at.map(place => to_point(place).pixels()),
+      at: entry.at.map(place => to_point(place)),
     }),
   }
 }

@@ -17,7 +17,7 @@ test "a whole scene is read" {
   expect scene.poles == [Pole { foot: vec2(30.0, 100.0), axis: vec2(0.0, -1.0), length: 80 }]
   expect scene.openings
     == [Opening { area: Rect.of_pixels(60, 0, 40, 10), sun: vec2(0.0, 1.0), brightness: 0.5 }]
-  expect scene.prunings == [Pruning { day: 9, at: vec2(3.0, 4.0) }]
+  expect scene.prunings == [Pruning { day: 9, at: Point { x: 30, y: 40 } }]
 }
 
 test "a root on the floor or in a corner is moved just clear of it" {

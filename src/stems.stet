@@ -25,6 +25,19 @@ fn Pose.is_one_segment(self) -> Bool {
   2353 <= across * across + down * down <= 2652
 }
 
+// The square of the distance from `point` to the nearest part of the segment, rounded down.
+pub fn Pose.squared_distance(self, point: Point) -> Int {
+  (across, down) = (@to.x - @from.x, @to.y - @from.y)
+  (x, y) = (point.x - @from.x, point.y - @from.y)
+  along = x * across + y * down
+  whole = across * across + down * down
+  if along <= 0 { return x * x + y * y }
+  if along >= whole { return (x - across) * (x - across) + (y - down) * (y - down) }
+
+  aside = x * down - y * across
+  aside * aside / whole
+}
+
 // A segment reaches `pose` at `tick`, in a straight glide from where it was one tick earlier.
 pub data Keyframe { tick: Tick, pose: Pose }
 
