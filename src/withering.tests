@@ -38,3 +38,19 @@ test "one good day starts the count again" {
       .is_empty()
   }
 }
+
+// The tree after 24 days of the same light, with one cut along the way.
+fn weathered(take tree: Tree, leaves: [(Id, Int)], cut: Id, cut_day: Int) -> Tree {
+  var withering = Withering()
+  for day in 1..=24 {
+    living = leaves.filter(((id, _)) => tree.is_living(id))
+    for base in withering.pass_day(tree, living, []) { tree.wither(base, day) }
+    if day == cut_day { _ = tree.prune(cut, day) }
+  }
+
+  tree
+}
+
+test "a shaded branch still withers if the other arm of its fork dies first" {
+  expect weathered(forked(), [(1, 900), (4, 900), (5, 10)], 2, 6).withered_at[3] == 12
+}
