@@ -54,3 +54,37 @@ fn weathered(take tree: Tree, leaves: [(Id, Int)], cut: Id, cut_day: Int) -> Tre
 test "a shaded branch still withers if the other arm of its fork dies first" {
   expect weathered(forked(), [(1, 900), (4, 900), (5, 10)], 2, 6).withered_at[3] == 12
 }
+
+// Each has a number that picks its parent, and whether its leaf is in the sun.
+type Twigs = List<(u8, Bool)> where 1 <= it.size <= 12
+
+test "in any tree, just the shaded branches wither, whatever is cut and whenever" (
+  twigs: Twigs,
+  pick: u8,
+  day: u8,
+) {
+  var tree = Tree.new(200), leaves: List<(Id, Int)> = [(1, 900)]
+  _ = tree.sprout(seed, true)
+
+  // For each segment, those that lead up to it, and itself.
+  var ways: List<List<Id>> = [[], [1]]
+  for (choice, is_lit) in twigs {
+    parent = Id(1 + Int(choice) % (tree.size() - 1))
+    id = tree.sprout(parent, true) else panic("the reserve is enough")
+    leaves.push((id, if is_lit { 900 } else { 10 }))
+    ways.push(ways[parent] + [id])
+  }
+
+  cut = Id(2 + Int(pick) % twigs.size)
+  after = weathered(tree, leaves, cut, 1 + Int(day) % 11)
+  for id, way in ways {
+    is_in_a_shaded_branch = way.any(base => {
+      tree.parents[1..].count(parent => parent == tree.parents[base]) > 1
+        and not leaves.any(
+          ((leaf, light)) => light == 900 and ways[leaf].has(base) and not ways[leaf].has(cut)
+        )
+    })
+
+    expect after.is_living(id) == not (way.has(cut) or is_in_a_shaded_branch)
+  }
+}
