@@ -24,10 +24,10 @@ pub fn Withering.pass_day(edit self, tree: Tree, leaves: [(Id, Int)], favored: [
   brightest = best.max() else panic("a tree has its seed")
   for id in favored { best[id] = brightest }
 
+  // A fork stays one when an arm dies, so what's left is still a branch that can wither.
   for id in reverse 1..tree.size() {
-    if not tree.is_living(id) { continue }
     parent = tree.parents[id]
-    best[parent] = max(best[parent], best[id])
+    if tree.is_living(id) { best[parent] = max(best[parent], best[id]) }
     arms[parent] += 1
   }
 
