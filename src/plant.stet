@@ -119,6 +119,9 @@ fn Plant.prune(edit self, pruning: Pruning) {
     @tree == old @tree and every id in 1..@tree.size() { not @tree.is_living(id) }
   }
 
+  // It neither costs energy nor gives any.
+  claim @tree.stored == old @tree.stored and @tree.received == old @tree.received
+
   // Only the bud that's reported wakes, and it gets a growing tip. No tip is left on a dead stem.
   claim every id in 0..@tree.size() {
     @tree.buds[id] == if @cuts.last()?.woken == id { :awake } else { (old @tree.buds)[id] }

@@ -68,7 +68,7 @@ fn split_into_pieces(plant: Plant) -> List<Piece> {
 // A stem's width in the picture, by how many segments it has ever carried. It's capped so that it
 // fits in the space that's kept clear of walls.
 fn width(carried: Int) -> Int {
-  claim 0 < result <= 2 * clearance
+  claim 0 < result <= 2 * clearance and result <= 100
 
   (8.0 + 7.5 * F64(carried).pow(0.36)).to_int_clamped(1, 2 * clearance)
 }

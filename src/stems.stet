@@ -141,6 +141,13 @@ pub proof fn never_in_a_wall(room: Room, before: Pose, after: Pose, along: Int, 
     not (wall.left * 1_000_000 <= x <= wall.right * 1_000_000
       and wall.top * 1_000_000 <= y <= wall.bottom * 1_000_000)
   }
+
+  // It has 5 pixels to spare. They're written out, so that the claim doesn't shrink with
+  // `clearance`.
+  claim every wall in room.walls {
+    not ((wall.left - 50) * 1_000_000 < x < (wall.right + 50) * 1_000_000
+      and (wall.top - 50) * 1_000_000 < y < (wall.bottom + 50) * 1_000_000)
+  }
 }
 
 fn can_glide(room: Room, before: Pose, after: Pose) -> Bool {
@@ -197,7 +204,10 @@ pub fn Stems.moving_ticks(self, ids: [Id]) -> List<Tick> {
 pub fn Stems.extend(edit self, parent: Id, to: Point, now: Tick) -> Bool {
   require Pose { from: @end(parent), to }.is_one_segment(), @last_moved(parent) <= now
 
+  spec start = (old self).pose_at(parent, now - 1).to
   claim @room == old @room
+  claim result
+    == is_safe(@room, Pose { from: start, to: start }, Pose { from: (old self).end(parent), to })
   claim if result { @end(old @tracks.size) == to }
   claim @parents == if result { old @parents + [parent] } else { old @parents }
   claim @tracks.size == old @tracks.size + if result { 1 } else { 0 }
@@ -235,6 +245,13 @@ pub fn Stems.bend(edit self, chain: [Id], ends: [Point], now: Tick) -> Bool {
 
   claim @room == old @room and @tracks.size == old @tracks.size and @parents == old @parents
   claim if not result { identical(self, old self) }
+  claim if not result {
+    any i in 0..chain.size {
+      from = if i == 0 { @pose(chain[0]).from } else { ends[i - 1] }
+      not is_safe(@room, @pose(chain[i]), Pose { from, to: ends[i] })
+    }
+  }
+
   claim if result {
     every i in 0..chain.size { @end(chain[i]) == ends[i] }
   }
