@@ -7,7 +7,7 @@ import math
 import os
 import random
 
-from replay import TICKS_PER_DAY, Picture
+from replay import SVG, TICKS_PER_DAY, Picture, numbers
 
 SCENES = os.path.join(os.path.dirname(os.path.abspath(__file__)), "..", "scenes")
 
@@ -28,6 +28,63 @@ def check_animations(picture):
         times = [float(time) for time in element.get("keyTimes").split(";")]
         assert times[0] == 0 and times[-1] == 1 and times == sorted(times), element.attrib
         assert len(times) == len(element.get("values").split(";"))
+
+
+def box(area, scale=1):
+    x, y, width, height = (int(area.get(name)) / scale for name in ("x", "y", "width", "height"))
+    return (x, y, x + width, y + height)
+
+
+def is_in(area, x, y, margin):
+    left, top, right, bottom = area
+    return left - margin < x < right + margin and top - margin < y < bottom + margin
+
+
+def check_room(picture):
+    """Walls, poles and openings are drawn where the scene has them."""
+    scene, find = picture.scene, picture.svg.findall
+    edges = (0, 0, scene["width"], scene["height"])
+    frame, *walls = [box(rect, 10) for rect in find(SVG + "rect[@fill='url(#stone)']")]
+    assert frame == (-26, -26, scene["width"] + 26, scene["height"] + 26)
+    assert walls == [box(wall) for wall in scene["walls"]]
+
+    poles = [[n / 10 for n in numbers(path.get("d"))] for path in find(SVG + "path[@stroke='#96704a']")]
+    assert poles == [pole["from"] + pole["to"] for pole in scene.get("poles", [])]
+
+    # An opening at the room's edge goes on through the frame.
+    assert [box(rect, 10) for rect in find(SVG + "rect[@fill='#fff3c4']")] == [
+        tuple(outer if side == edge else side for side, edge, outer in zip(box(opening), edges, frame))
+        for opening in scene["openings"]
+    ]
+
+
+def check_light(picture):
+    """Each ray runs at its slant from an opening to the first wall. Daylight glows, and walls don't."""
+    scene = picture.scene
+    room, walls = (0, 0, scene["width"], scene["height"]), [box(wall) for wall in scene["walls"]]
+    beams = picture.svg.findall(SVG + "path[@fill='#fff0b8']")
+    assert len(beams) == len(scene["openings"])
+    for beam, opening in zip(beams, scene["openings"]):
+        outline = [n / 10 for n in numbers(beam.get("d"))]
+        points = list(zip(outline[::2], outline[1::2]))
+        slant = math.radians(opening.get("slant", 0))
+        for (x, y), end in zip(points[: len(points) // 2], reversed(points)):
+            length = math.dist((x, y), end)
+            ray = [(x + far * math.sin(slant), y + far * math.cos(slant)) for far in [*range(int(length)), length]]
+            assert is_in(box(opening), x, y, 0.2) and math.dist(ray[-1], end) < 0.2 and is_in(room, *end, 0.2)
+            assert not any(is_in(wall, *point, -0.2) for wall in walls for point in ray), "a ray crosses a wall"
+            assert not is_in(room, *end, -0.2) or any(is_in(wall, *end, 0.2) for wall in walls), "a ray stops short"
+
+    # The glow is drawn in strips of 5-pixel cells, and its first veil is the widest.
+    veil = picture.svg.find(f"{SVG}g[@fill='#ffd98a']/{SVG}path")
+    runs = [] if veil is None else [numbers(run) for run in veil.get("d").split("M")[1:]]
+    strips = [(5 * left, 5 * row, 5 * right, 5 * row + 5) for left, row, right, *_ in runs]
+    for left, top, right, bottom in strips:
+        assert not any(left < r and l < right and top < b and t < bottom for l, t, r, b in walls), "a wall glows"
+    for opening in scene["openings"]:
+        left, top, right, bottom = box(opening)
+        is_lit = any(is_in(strip, (left + right) / 2, (top + bottom) / 2, 0.2) for strip in strips)
+        assert is_lit or opening.get("brightness", 100) < 100, "an opening has no glow"
 
 
 def check_walls(picture):
@@ -205,6 +262,8 @@ def check(scene):
         picture = Picture(scene)
         assert not any(stem.is_visible(0) for stem in picture.stems)
         check_animations(picture)
+        check_room(picture)
+        check_light(picture)
         check_walls(picture)
         check_lengths(picture)
         parents = check_one_piece(picture)
