@@ -2,6 +2,7 @@
   "width": 900,
   "height": 620,
   "days": 90,
+  "seed": 2,
   "root": [110, 620],
   "walls": [
     {"x": 0, "y": 416, "width": 400, "height": 26},

@@ -2,6 +2,7 @@
   "width": 700,
   "height": 620,
   "days": 80,
+  "seed": 2,
   "root": [160, 620],
   "walls": [
     {"x": 0, "y": 0, "width": 120, "height": 416},

@@ -257,6 +257,12 @@ def check_cut_to_the_ground(scene):
     assert any(stem.is_visible(after) for stem in stems), "the seed's bud grows"
 
 
+def finds_the_light(scene):
+    picture = Picture(scene)
+    points = [point for stem in picture.stems for point in stem.points(picture.end)]
+    return any(is_in(box(opening), *point, 0.01) for opening in scene["openings"] for point in points)
+
+
 def check(scene):
     try:
         picture = Picture(scene)
@@ -315,6 +321,8 @@ for name in sorted(os.listdir(SCENES)):
     for seed in (1, 2, 3):
         assert len(check({**scene, "seed": seed}).stems) > 100
     check_cut_to_the_ground(scene)
+    assert finds_the_light(scene), f"{name} needs another seed"
+    assert sum(finds_the_light({**scene, "seed": seed}) for seed in range(20)) >= 14
 
 # Leaves that are cut off this high on the last day are still falling when the loop ends.
 tower = {"width": 200, "height": 900, "days": 40, "root": [100, 900], "walls": [], "prunings": [{"day": 40}]}
