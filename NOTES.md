@@ -6,10 +6,23 @@
   last third.
 - A tip can't go round a wall as it does a pole. So it twines around poles, and clings to walls,
   floors and ceilings, following them round corners. Other stems give it no hold.
+- Should a tip twine around every pole that it touches? So that it doesn't tie knots, it ignores one
+  that it has let go of, and the part before any place where a wall pushed it off. A side shoot
+  ignores the pole that it started on, or it would only follow its parent.
+- Should every sleeping bud compete each day? Only those that stir do, so a shaded tip may grow while
+  a sunlit bud sleeps. Otherwise the best-lit buds would all wake, and starve the leader.
+- Should the buds share the whole store? They share the day's income, so savings only go to lean days.
+- Is the shaded end of an unforked stem a "branch"? A branch starts at the seed or at a fork, so such
+  an end lives while any leaf back to that fork is lit. It could die back leaf by leaf instead.
+- Should a vine ignore light that it can't get to? It follows the glow through a crack that's too
+  narrow for it, and may stay there though there's a wider way round.
+- Should a root with no room to grow be refused? In a space of about 12 pixels or less, the picture
+  may have no vine, and there's no warning.
 
 ## Rules that must always hold
 1. Growth never spends more whole units of energy than the plant has stored.
-2. Better-lit buds are served first: a bud gets nothing while a better-lit one goes short.
+2. Better-lit buds are served first: a bud gets nothing while a better-lit one goes short. That's
+   among the growing tips and the buds that stir, with light counted in thousandths of daylight.
 3. Stems never pass through walls or leave the room, even while they swing and droop.
 4. Pruning removes everything beyond the cut, and nothing else.
 5. Pruning wakes the nearest sleeping bud below the cut, and no other.
@@ -25,7 +38,10 @@
 - Among equally lit buds, growing tips go first, oldest first, and then sleeping buds.
 - A sleeping bud only asks for energy now and then: more often in good light, and not if it's
   crowded or near a growing tip. It wakes if it gets any.
-- Light seeps around corners, and through cracks that are too narrow for a stem.
+- A sunbeam gets through any crack. The glow seeps around corners, and through a crack of 9 pixels, or
+  of 5 if that lines up with its 5-pixel grid. A stem needs about 12.
+- A leaf's shadow points away from the glow, even in a slanting sunbeam.
+- A shoot stops circling and drooping when it stops growing for good.
 - The leader grows until it reaches an opening, hangs too far or stops getting nearer to the light.
   Until an opening is reached, another bud then takes over. Side shoots are short.
 - A bud that a cut wakes is a leader, but competes for energy like any other.
@@ -33,7 +49,9 @@
 - Prunings on the same day happen in the order that they're listed.
 - A branch withers after 12 days in a row in which its best leaf gets at most 21% of daylight and at
   most a quarter of what the vine's best leaf gets. A growing leader is spared, unless no leaf has
-  any light. Withered stems turn brown, drop their leaves and later crumble.
+  any light. Withered stems turn brown, drop their leaves and later crumble. A fork is still a fork
+  after one of its arms has died.
+- Widths are worked out 24 times in a run, so the more days it has, the later a young stem thickens.
 - A leaf that's cut off falls at once, and from then on neither gathers energy nor casts shade.
 - A root on a floor or against a wall is moved up to 5 pixels clear of it.
 - Leaves may lie over a wall. Flowers mark good light, and cost nothing.
