@@ -1,0 +1,70 @@
+#!/usr/bin/env python3
+# Counts the seeds with which the built program's vine gets past a crack to an opening.
+import concurrent.futures
+import json
+import os
+import re
+import subprocess
+
+from replay import numbers
+
+
+def rect(x, y, width, height):
+    return {"x": x, "y": y, "width": width, "height": height}
+
+
+def pole(start, end):
+    return {"from": start, "to": end}
+
+
+def stem_ends(scene):
+    """Where each segment ends on the last day. A full replay would be too slow for so many seeds."""
+    svg = subprocess.check_output([os.environ["PROGRAM"], "-"], input=json.dumps(scene), text=True)
+    for outline in re.findall(r"<path d='([^']*)' stroke='[^']*' stroke-width='\d+' stroke-opacity", svg):
+        x, y, *steps = numbers(outline)
+        for dx, dy in zip(steps[::2], steps[1::2]):
+            x, y = x + dx, y + dy
+            yield (x / 10, y / 10)
+
+
+def is_in(area, x, y):
+    return 0 <= x - area["x"] <= area["width"] and 0 <= y - area["y"] <= area["height"]
+
+
+def expect_arrivals(scene, goal, least=30, seeds=40):
+    def arrives(seed):
+        return any(is_in(goal, *end) for end in stem_ends({**scene, "seed": seed}))
+
+    with concurrent.futures.ThreadPoolExecutor(4) as pool:
+        count = sum(pool.map(arrives, range(1, seeds + 1)))
+    assert count >= least, f"only {count} of {seeds} seeds reach {goal} in {json.dumps(scene)}"
+
+
+SKYLIGHT = rect(60, 0, 100, 10)
+WINDOW = rect(500, 245, 60, 60)
+POLES = [
+    pole([110, 400], [120, 280]),
+    pole([90, 300], [520, 270]),
+    pole([500, 400], [490, 110]),
+    pole([520, 140], [100, 90]),
+    pole([120, 200], [110, 0]),
+]
+
+
+def under_a_shelf(gap, end=450):
+    """A shelf, with a gap above the root, hides the skylight. Poles lead round its end."""
+    walls = [rect(0, 200, 100, 26), rect(100 + gap, 200, end - 100 - gap, 26)]
+    room = {"width": 600, "height": 400, "days": 100, "root": [100, 400]}
+    return {**room, "walls": walls, "poles": POLES, "openings": [SKYLIGHT]}
+
+
+for gap in range(31):
+    expect_arrivals(under_a_shelf(gap), SKYLIGHT)
+
+# A wide gap is still a short cut.
+expect_arrivals({**under_a_shelf(20), "days": 30}, SKYLIGHT)
+
+# With no way round, the vine makes for another opening. With none, it still grows toward the glow.
+shut_in = {**under_a_shelf(8, end=600), "poles": POLES[:2], "days": 30}
+expect_arrivals({**shut_in, "openings": [SKYLIGHT, WINDOW]}, WINDOW)
+expect_arrivals({**shut_in, "days": 100}, rect(94, 226, 20, 15))
