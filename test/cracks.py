@@ -3,6 +3,7 @@
 import concurrent.futures
 import json
 import os
+import random
 import re
 import subprocess
 
@@ -68,3 +69,37 @@ expect_arrivals({**under_a_shelf(20), "days": 30}, SKYLIGHT)
 shut_in = {**under_a_shelf(8, end=600), "poles": POLES[:2], "days": 30}
 expect_arrivals({**shut_in, "openings": [SKYLIGHT, WINDOW]}, WINDOW)
 expect_arrivals({**shut_in, "days": 100}, rect(94, 226, 20, 15))
+
+
+def cracked_room(rng):
+    """The shelf is in pieces, out of line and with gaps of up to 19 pixels, but there's a way round.
+
+    A gap may be at the room's edge, between two corners, one of a grate's, or have a pole through it.
+    """
+    scene = under_a_shelf(0)
+    end, thickness = rng.choice([450, 580]), rng.choice([1, 8, 26])
+    longest, widest = rng.choice([12, 150, 300]), rng.choice([9, 11, 19])
+    walls, x, is_high = [], rng.choice([0, rng.randint(5, widest)]), False
+    while x < end:
+        width = min(rng.randint(1, longest), end - x)
+        rise = thickness + rng.randint(0, 10) if is_high else rng.randint(0, 3)
+        walls.append(rect(x, 210 - rise, width, thickness))
+        x += width + rng.randint(5, widest)
+        is_high = not is_high and rng.random() < 0.3
+
+    through = walls[0]["x"] + walls[0]["width"] + 3
+    poles = POLES + rng.choice([[], [pole([through, 400], [through, 0])]])
+
+    # The root may be in a narrow pot, and there may be an arrow slit that no stem fits into.
+    walls += rng.choice([[], [rect(81, 380, 12, 20), rect(107, 380, 12, 20)]])
+    openings = [{**SKYLIGHT, "brightness": rng.choice([50, 100, 400])}]
+    if rng.random() < 0.3:
+        walls += [rect(0, 300, 30, 20), rect(0, 330, 30, 20)]
+        openings.append(rect(0, 320, 30, 10))
+
+    # It gets more time, since a rough shelf is slow to follow, and buds by a crack are served first.
+    return {**scene, "days": 200, "walls": walls, "poles": poles, "openings": openings}
+
+
+for seed in range(60):
+    expect_arrivals(cracked_room(random.Random(seed)), SKYLIGHT, least=6, seeds=8)
