@@ -1,5 +1,6 @@
 // Draws the parts of the picture that never move. All lengths are in tenths of a pixel.
-import ./light { Light, beam_length, cell_size, crossing }
+import ./glow { cell_size }
+import ./light { Light, beam_length, crossing }
 import ./room { Point, Rect, Room }
 import ./scene { Opening, Pole, Scene }
 
@@ -58,10 +59,10 @@ pub fn glow(light: Light) -> Text {
   for veil in 1..=veils {
     level = (F64(veil) / F64(veils + 1)).sqrt()
     var path = ""
-    for row in 0..light.rows {
+    for row in 0..light.glow.rows {
       var start = 0
-      for column in 0..=light.columns {
-        if light.glow(column, row) >= level { continue }
+      for column in 0..=light.glow.columns {
+        if light.glow.in_cell(column, row) >= level { continue }
         if column > start { path.add("M{start} {row}H{column}v1H{start}") }
         start = column + 1
       }

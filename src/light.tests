@@ -1,3 +1,5 @@
+import vectors { vec2 }
+
 fn at(x: Int, y: Int) -> Point { Point { x: x * 10, y: y * 10 } }
 
 // A room of 400 by 300 with a skylight at the top left, above a thin shelf of this width.

@@ -239,7 +239,7 @@ pub fn Shoot.advance(edit self, id: Id, step: Step, room: Room, light: Light, no
   if @twine is some(had) and step.kind is not :twining(_) { @lost_grips.push(had) }
   @twine = if step.kind is :twining(twine) { twine } else { none }
 
-  glow = light.glow_at(step.to)
+  glow = light.glow.at(step.to)
   @detour = if glow > @best_glow or @twine is not none { 0 } else { @detour + 1 }
   @best_glow = max(@best_glow, glow)
 
