@@ -14,8 +14,6 @@
 - Should the buds share the whole store? They share the day's income, so savings only go to lean days.
 - Is the shaded end of an unforked stem a "branch"? A branch starts at the seed or at a fork, so such
   an end lives while any leaf back to that fork is lit. It could die back leaf by leaf instead.
-- Should a vine ignore light that it can't get to? It follows the glow through a crack that's too
-  narrow for it, and may stay there though there's a wider way round.
 - Should a root with no room to grow be refused? In a space of about 12 pixels or less, the picture
   may have no vine, and there's no warning.
 
@@ -30,6 +28,8 @@
 7. The same scene always gives the same picture.
 8. Every segment is 5 pixels long, on a pole too, and a tip grows at most six in a day. A segment's
    ends are rounded to a tenth of a pixel, so it may measure from 4.85 to 5.15.
+9. When a way at least 20 pixels wide leads to an opening, a gap that's too narrow for a stem doesn't
+   hold the vine back.
 
 ## Other rules that a user would notice
 - The seed holds 1,200 units, and a 5-pixel segment costs 10, with its leaf and later thickening.
@@ -40,6 +40,10 @@
   crowded or near a growing tip. It wakes if it gets any.
 - A sunbeam gets through any crack. The glow seeps around corners, and through a crack of 9 pixels, or
   of 5 if that lines up with its 5-pixel grid. A stem needs about 12.
+- Cracks only count for less in choosing the way: where a tip heads, whether it's getting nearer, and
+  which bud takes over from a lost leader. Their light feeds leaves and ranks buds like any other,
+  so shoots by a crack may be served before the leader, and slow it.
+- An opening in a slit of less than 12 pixels is behind a crack, unless it sticks out by 5.
 - A leaf's shadow points away from the glow, even in a slanting sunbeam.
 - A shoot stops circling and drooping when it stops growing for good.
 - The leader grows until it reaches an opening, hangs too far or stops getting nearer to the light.

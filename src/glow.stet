@@ -88,6 +88,8 @@ pub fn Glow.in_cell(self, column: Int, row: Int) -> F64 {
 
 pub fn Glow.at(self, point: Point) -> F64 { @in_cell(point.x / cell_size, point.y / cell_size) }
 
+pub fn Glow.reaches(self, point: Point) -> Bool { @at(point) > 0.0 }
+
 // The way that the glow comes from, as a unit vector. It's straight up where there's nothing to
 // follow.
 pub fn Glow.source_direction(self, point: Point) -> Vec {

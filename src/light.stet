@@ -2,7 +2,8 @@
 //
 // Each opening casts a straight sunbeam, and also a glow that seeps around corners and fades with
 // the distance that it has come. The glow is what leads a vine through a room with no view of the
-// sky.
+// sky, though a tip prefers the part of it that has come through no crack.
+import ./cracks
 import ./glow { Glow }
 import ./room { Point, Rect, Room, Vec, to_pixels }
 import ./scene { Opening }
@@ -10,10 +11,26 @@ import ./scene { Opening }
 // What a sunbeam adds, as a part of its opening's brightness.
 const beam_strength = 0.6
 
-pub type Light { pub readonly glow: Glow, room: Room, openings: List<Opening> }
+// Glow that has come through a crack counts for less as a lure than the faintest that hasn't.
+// This is a power of two, so it rounds nothing.
+const crack_lure = 0.5.powi(40)
+
+pub type Light {
+  pub readonly glow: Glow,
+  sealed_glow: Glow?,  // what it would be with the cracks shut, if the room has any
+  room: Room,
+  openings: List<Opening>,
+}
 
 pub fn Light.new(room: Room, openings: [Opening]) -> Light {
-  Light { glow: Glow(room, openings), room, openings: copy openings }
+  seals = cracks.seals(room, openings)
+  sealed_room = Room { ..room, walls: room.walls + seals }
+  Light {
+    glow: Glow(room, openings),
+    sealed_glow: if seals.is_empty() { none } else { Glow(sealed_room, openings) },
+    room,
+    openings: copy openings,
+  }
 }
 
 // The light at a point where a stem may be. It's 0 in a sealed room, and 1 beside ordinary
@@ -43,6 +60,22 @@ fn is_in_sunbeam(point: Point, opening: Opening, room: Room) -> Bool {
 
 // The way that the glow comes from, as a unit vector.
 pub fn Light.source_direction(self, point: Point) -> Vec { @glow.source_direction(point) }
+
+// How good a place is for getting to an opening. Whatever chooses the vine's way goes by the lure,
+// and whatever feeds it or shows it goes by the light.
+pub fn Light.lure(self, point: Point) -> F64 {
+  sealed = @sealed_glow else return @glow.at(point)
+  if sealed.reaches(point) { sealed.at(point) } else { @glow.at(point) * crack_lure }
+}
+
+// The way to an opening, as a unit vector. It only leads to a crack if there's no other way.
+pub fn Light.lure_direction(self, point: Point) -> Vec {
+  if @sealed_glow is some(sealed) and sealed.reaches(point) {
+    sealed.source_direction(point)
+  } else {
+    @glow.source_direction(point)
+  }
+}
 
 // How far a ray from `start` goes before it meets a wall or the room's edge.
 pub fn beam_length(room: Room, start: Vec, direction: Vec) -> F64 {

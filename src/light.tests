@@ -37,3 +37,24 @@ test "a brighter opening gives more light everywhere" {
     expect lit(300, 0.2).at(point) < lit(300).at(point) < lit(300, 10.0).at(point)
   }
 }
+
+// The shelf has a crack of 8 pixels under the skylight, and ends at `end`.
+fn cracked(end: Int) -> Light {
+  plain = lit(1)
+  walls = [Rect.of_pixels(0, 152, 55, 1), Rect.of_pixels(63, 152, end - 63, 1)]
+  Light(Room { ..plain.room, walls }, plain.openings)
+}
+
+test "a crack lets the sunbeam and the glow through, but the lure goes round" {
+  light = cracked(300)
+  expect light.at(at(58, 170)).is_near(lit(1).at(at(58, 170)), 0.001)
+  expect light.glow.at(at(80, 170)) > 0.55 and light.source_direction(at(80, 170)).x < -0.5
+  expect light.lure(at(80, 170)) == lit(300).lure(at(80, 170))
+  expect light.lure_direction(at(80, 170)).x > 0.95
+}
+
+test "with no way round, the lure leads to the crack, and any place beyond it is better" {
+  light = cracked(400)
+  expect light.lure_direction(at(80, 170)) == light.source_direction(at(80, 170))
+  expect 0.0 < light.lure(at(200, 170)) < light.lure(at(80, 170)) < light.lure(at(390, 140))
+}

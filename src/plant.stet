@@ -303,7 +303,7 @@ fn Plant.stirring_shoots(edit self, scene: Scene, light: Light, canopy: Canopy) 
 
 // A good place to lead from is near an opening, and on or near a support.
 fn Plant.promise(self, id: Id, light: Light) -> F64 {
-  light.glow.at(@stems.end(id)) / (1.0 + F64(@spans[id]) / 50.0)
+  light.lure(@stems.end(id)) / (1.0 + F64(@spans[id]) / 50.0)
 }
 
 // A bud can only branch from a segment that has stopped moving, or the branch would be left behind.

@@ -71,6 +71,18 @@ pub fn Rect.holds(self, inner: Rect) -> Bool {
 
 pub fn Rect.has(self, point: Point) -> Bool { @holds(Rect.around(point, point)) }
 
+pub fn Rect.nearest_to(self, point: Point) -> Point {
+  Point { x: point.x.clamp(@left, @right), y: point.y.clamp(@top, @bottom) }
+}
+
+// The part of `area` that's inside this rectangle.
+pub fn Rect.clipped(self, area: Rect) -> Rect {
+  Rect.around(
+    @nearest_to(Point { x: area.left, y: area.top }),
+    @nearest_to(Point { x: area.right, y: area.bottom }),
+  )
+}
+
 // Whether a stem may be anywhere in `area`.
 pub fn Room.is_clear(self, area: Rect) -> Bool {
   padded = area.padded(clearance)
@@ -90,12 +102,7 @@ pub fn Room.way_to_wall(self, point: Point, reach: F64) -> Vec? {
   ]
   nearby = Rect.around(point, point).padded(to_units(reach))
   for wall in @walls {
-    if wall.overlaps(nearby) {
-      spots.push(Point {
-        x: point.x.clamp(wall.left, wall.right),
-        y: point.y.clamp(wall.top, wall.bottom),
-      })
-    }
+    if wall.overlaps(nearby) { spots.push(wall.nearest_to(point)) }
   }
 
   offset = try spots.map(spot => spot.pixels() - point.pixels()).min_by(each => each.length())

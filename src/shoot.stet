@@ -48,8 +48,8 @@ pub type Shoot {
   pub readonly length: Int = 0,  // in segments
   pub readonly span: Int,        // the segments since its last support
   full_length: Int?,             // A side shoot stops at this length, but a leader has none.
-  best_glow: F64 = 0.0,
-  detour: Int = 0,  // the segments since it was on a pole or in its best glow
+  best_lure: F64 = 0.0,
+  detour: Int = 0,  // the segments since it was on a pole or at its best lure
   heading: Vec,
   wander: F64 = 0.0,       // how sharply it's veering, in radians for each segment
   soft: List<Joint> = [],  // from the oldest to the tip
@@ -201,7 +201,7 @@ pub fn Shoot.options(
   light: Light,
   edit rng: Rng,
 ) -> List<Step> {
-  toward_light = light.source_direction(end)
+  toward_light = light.lure_direction(end)
   poles = scene.poles.filter(pole => @may_take(pole, end.pixels()))
   var steps = List<Step>()
   held = grip(@twine, poles, scene.room, end.pixels(), toward_light)
@@ -239,9 +239,9 @@ pub fn Shoot.advance(edit self, id: Id, step: Step, room: Room, light: Light, no
   if @twine is some(had) and step.kind is not :twining(_) { @lost_grips.push(had) }
   @twine = if step.kind is :twining(twine) { twine } else { none }
 
-  glow = light.glow.at(step.to)
-  @detour = if glow > @best_glow or @twine is not none { 0 } else { @detour + 1 }
-  @best_glow = max(@best_glow, glow)
+  lure = light.lure(step.to)
+  @detour = if lure > @best_lure or @twine is not none { 0 } else { @detour + 1 }
+  @best_lure = max(@best_lure, lure)
 
   is_held = @twine is not none or room.way_to_wall(step.to, wall_touch) is not none
   @span = if is_held { 0 } else { @span + 1 }

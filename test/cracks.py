@@ -70,6 +70,12 @@ shut_in = {**under_a_shelf(8, end=600), "poles": POLES[:2], "days": 30}
 expect_arrivals({**shut_in, "openings": [SKYLIGHT, WINDOW]}, WINDOW)
 expect_arrivals({**shut_in, "days": 100}, rect(94, 226, 20, 15))
 
+# A crack doesn't keep the vine from a slit that it can just get into, either.
+slit = rect(100, 0, 13, 26)
+cracked = under_a_shelf(6)
+cracked["walls"] += [rect(0, 0, 100, 26), rect(113, 0, 200, 26)]
+expect_arrivals({**cracked, "openings": [slit]}, slit)
+
 
 def cracked_room(rng):
     """The shelf is in pieces, out of line and with gaps of up to 19 pixels, but there's a way round.
@@ -95,7 +101,7 @@ def cracked_room(rng):
     openings = [{**SKYLIGHT, "brightness": rng.choice([50, 100, 400])}]
     if rng.random() < 0.3:
         walls += [rect(0, 300, 30, 20), rect(0, 330, 30, 20)]
-        openings.append(rect(0, 320, 30, 10))
+        openings.append(rect(0, 320, 30 + rng.randint(0, 4), 10))
 
     # It gets more time, since a rough shelf is slow to follow, and buds by a crack are served first.
     return {**scene, "days": 200, "walls": walls, "poles": poles, "openings": openings}
