@@ -33,6 +33,29 @@ test "each kind of failure has its exit code" with scenarios {
   })
 }
 
+const no_room = CommandResult { exit_code: 1, stderr: "vine: root has no room to grow\n" }
+
+test "a root in a room of 12 pixels is refused" with scenarios {
+  with_tool(() => {
+    expect run_command("-", input: `{"width": 12, "height": 12, "root": [6, 12], "days": 20}`)
+      == no_room
+  })
+}
+
+test "a root that's boxed in is refused, and --out is neither made nor changed" with scenarios {
+  boxed_in = """
+    \{"width": 300, "height": 200, "root": [106, 200], "days": 20,
+    "walls": [\{"x": 80, "y": 187, "width": 20, "height": 13},
+      \{"x": 113, "y": 187, "width": 20, "height": 13}, \{"x": 80, "y": 167, "width": 53, "height": 20}],
+    "openings": [\{"x": 120, "y": 0, "width": 60, "height": 10}]}
+    """
+  with_tool(() => {
+    expect run_command("- --out vine.svg", input: boxed_in) == no_room
+    expect run_command("- --out cell.json", input: boxed_in) == no_room
+    expect read_file("vine.svg") is none and read_file("cell.json") == cell
+  })
+}
+
 test "the picture never overwrites the scene" with scenarios {
   with_tool(() => {
     expect run_command("cell.json -o ./cell.json")
