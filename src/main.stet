@@ -33,6 +33,10 @@ fn holds_scene(path: Path, source: [u8]) -> Bool {
 
 // This uses no port, so the same scene and speed always give the same picture.
 fn render(source: [u8], speed: Speed) -> (Text, List<plant.Cut>) uses nothing {
+  // No picture is made without a stem. The tree's first segment is the seed, which isn't drawn.
+  claim if succeeds { picture.draw returned _ }
+  claim before picture.draw(_, _, drawn, _) { drawn.tree.size() > 1 }
+
   setting = scene.parse(source) catch e { fail Failure.bad_scene(e.message) }
   light = Light(setting.room, setting.openings)
   vine = plant.grow(setting, light)

@@ -56,6 +56,34 @@ test "a root that's boxed in is refused, and --out is neither made nor changed" 
   })
 }
 
+test "in any tight space, a vine is drawn if it grows at all, and is otherwise refused"
+    with scenarios {
+  set_time_limit(120s)
+  with_tool(() => {
+    var lengths = Set<Int>()
+    for width in 10..=17 {
+      for height in 10..=17 {
+        for x in [0, width / 2] {
+          text = "\{\"width\": {width}, \"height\": {height}, \"root\": [{x}, {height}], "
+            + `"days": 3, "prunings": [{"day": 3}]}`
+          setting = scene.parse(text)
+          length = plant.grow(setting, Light(setting.room, [])).tree.size() - 1
+          lengths.add(length)
+
+          result = run_command("-", input: text)
+          if length == 0 {
+            expect result == no_room
+          } else {
+            expect result.exit_code == 0 and result.stdout.contains("attributeName='d'")
+          }
+        }
+      }
+    }
+
+    expect lengths.has(0) and lengths.has(1) and lengths.has(18)
+  })
+}
+
 test "the picture never overwrites the scene" with scenarios {
   with_tool(() => {
     expect run_command("cell.json -o ./cell.json")
