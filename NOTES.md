@@ -14,8 +14,6 @@
 - Should the buds share the whole store? They share the day's income, so savings only go to lean days.
 - Is the shaded end of an unforked stem a "branch"? A branch starts at the seed or at a fork, so such
   an end lives while any leaf back to that fork is lit. It could die back leaf by leaf instead.
-- Should a root with no room to grow be refused? In a space of about 12 pixels or less, the picture
-  may have no vine, and there's no warning.
 
 ## Rules that must always hold
 1. Growth never spends more whole units of energy than the plant has stored.
@@ -30,6 +28,7 @@
    ends are rounded to a tenth of a pixel, so it may measure from 4.85 to 5.15.
 9. When a way at least 20 pixels wide leads to an opening, a gap that's too narrow for a stem doesn't
    hold the vine back.
+10. A run that exits 0 has drawn at least one stem.
 
 ## Other rules that a user would notice
 - The seed holds 1,200 units, and a 5-pixel segment costs 10, with its leaf and later thickening.

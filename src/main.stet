@@ -40,6 +40,7 @@ fn render(source: [u8], speed: Speed) -> (Text, List<plant.Cut>) uses nothing {
   setting = scene.parse(source) catch e { fail Failure.bad_scene(e.message) }
   light = Light(setting.room, setting.openings)
   vine = plant.grow(setting, light)
+  if vine.tree.size() == 1 { fail Failure.bad_scene("root has no room to grow") }
   (picture.draw(setting, light, vine, speed), vine.cuts)
 }
 
