@@ -236,6 +236,35 @@ def check_fall(picture, leaf, tick):
         assert leaf.size(min(tick + 2 * TICKS_PER_DAY, picture.end)) == 0, "a fallen leaf stays"
 
 
+def check_color(picture, color, stem, hangs_on):
+    """It's green until `stem` withers. If that isn't cut in the next `hangs_on` ticks, it's brown
+    from then on. Returns whether it's brown.
+    """
+    last_alive = min(stem.withered, picture.end)
+    for tick in [tick for tick in color.ticks if tick < last_alive] + [last_alive]:
+        red, green, blue = color.at(tick)
+        assert green > max(red, blue), "something alive isn't green"
+
+    if stem.withered == math.inf or stem.gone - CUT_FADE < stem.withered + hangs_on:
+        return False
+    goes = min(stem.withered + hangs_on, picture.end)
+    for tick in [goes] + [tick for tick in color.ticks if tick > goes]:
+        red, green, blue = color.at(tick)
+        assert red > green > blue, "something withered isn't brown"
+    return True
+
+
+def check_colors(picture):
+    """Returns how many stems turn brown, and how many leaves."""
+    stems = sum(check_color(picture, stem.color, stem, CRUMBLING) for stem in picture.stems)
+    leaves = 0
+    for leaf in picture.leaves:
+        if any(length for length, _ in leaf.scale.values):
+            born = leaf.scale.ticks[1]
+            leaves += check_color(picture, leaf.color, stem_under(picture, leaf, born, born), LEAF_FALL)
+    return stems, leaves
+
+
 def check_flowers(picture):
     """A flower is on a stem, and closes within a day of that stem's death."""
     for flower in picture.flowers:
@@ -276,6 +305,7 @@ def check(scene):
         check_widths(picture, parents)
         check_cuts(picture, parents)
         check_leaves(picture)
+        check_colors(picture)
         check_flowers(picture)
     except Exception:
         print("In this scene:", json.dumps(scene))
@@ -323,6 +353,9 @@ for name in sorted(os.listdir(SCENES)):
     check_cut_to_the_ground(scene)
     assert finds_the_light(scene), f"{name} needs another seed"
     assert sum(finds_the_light({**scene, "seed": seed}) for seed in range(20)) >= 14
+
+with open(os.path.join(SCENES, "dungeon.json")) as file:
+    assert min(check_colors(Picture(json.load(file)))) > 0, "the dungeon has withered stems and leaves"
 
 # Leaves that are cut off this high on the last day are still falling when the loop ends.
 tower = {"width": 200, "height": 900, "days": 40, "root": [100, 900], "walls": [], "prunings": [{"day": 40}]}

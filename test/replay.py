@@ -17,19 +17,24 @@ def numbers(value):
     return [float(word) for word in re.findall(r"-?[0-9.]+", value)]
 
 
+def channels(color):
+    """The red, green and blue of a color such as #43913d."""
+    return list(bytes.fromhex(color[1:]))
+
+
 class Attribute:
     """A numeric attribute of an element, as it changes over a loop of `end` ticks."""
 
-    def __init__(self, element, name, end):
-        self.ticks, self.values = [0, end], [numbers(element.get(name))] * 2
+    def __init__(self, element, name, end, parse=numbers):
+        self.ticks, self.values = [0, end], [parse(element.get(name))] * 2
         for animation in element:
             if animation.get("attributeName") == name:
                 times = [float(time) * end for time in animation.get("keyTimes").split(";")]
                 self.ticks = [round(time) for time in times]
-                self.values = [numbers(value) for value in animation.get("values").split(";")]
+                self.values = [parse(value) for value in animation.get("values").split(";")]
                 assert all(abs(time - round(time)) < 0.051 for time in times), "keys fall on ticks"
         assert len({len(value) for value in self.values}) == 1
-        assert self.values[-1] == numbers(element.get(name)), "a still viewer sees the last day"
+        assert self.values[-1] == parse(element.get(name)), "a still viewer sees the last day"
 
     def at(self, tick):
         i = min(bisect.bisect_right(self.ticks, tick), len(self.ticks) - 1)
@@ -44,6 +49,7 @@ class Stem:
         self.outline = Attribute(path, "d", end)
         self.width = Attribute(path, "stroke-width", end)
         self.opacity = Attribute(path, "stroke-opacity", end)
+        self.color = Attribute(path, "stroke", end, channels)
         self.born = next(tick for tick, [width] in zip(self.width.ticks, self.width.values) if width)
         self.size = len(self.outline.values[0]) // 2 - 1
         frames = list(zip(self.outline.ticks, self.outline.values))
@@ -79,6 +85,7 @@ class Ornament:
     def __init__(self, group, shape, end):
         self.translation = Attribute(group, "transform", end)
         self.scale = Attribute(shape, "transform", end)
+        self.color = Attribute(shape, "fill", end, channels) if shape.get("fill") else None
 
     def place(self, tick):
         x, y, *_ = self.translation.at(tick)
