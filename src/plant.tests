@@ -319,6 +319,20 @@ test "when the leader is lost, the bud that's nearest to the light offers to tak
     == List.filled(200, 30)
 }
 
+test "the bud that takes over is the one nearest to a wide way, and not to a crack" {
+  var plant = on_a_pole(5, "[]")
+  plant.tips.clear()
+  plant.now += 100
+
+  // The skylight is beyond a wall, which has a crack beside the top bud and a doorway at the floor.
+  setting = room_with(
+    `"root": [150, 200], "openings": [{"x": 230, "y": 0, "width": 40, "height": 10}], "walls": [`
+      + `{"x": 170, "y": 0, "width": 5, "height": 70}, {"x": 170, "y": 80, "width": 5, "height": 95}]`
+  )
+  shoots = plant.stirring_shoots(setting, Light(setting.room, setting.openings), Canopy([]))
+  expect shoots.filter(shoot => shoot.is_leader()).map(shoot => shoot.tip) == [5]
+}
+
 test "a vine needs no leader while it's at an opening, but does again if that stem dies" {
   setting = room_with(
     `"root": [150, 200], "days": 9, "poles": [{"from": [150, 200], "to": [150, 0]}], `

@@ -35,6 +35,20 @@ test "a leader stops if it hangs too far, or gets no nearer to the light" {
   expect stamina(true, 5, -up) == 61
 }
 
+test "a leader that leaves a crack behind for a wider way is getting nearer to the light" {
+  room = Room { bounds: Rect.of_pixels(0, 0, 1000, 100), walls: [Rect.of_pixels(8, 40, 950, 10)] }
+  light = Light(room, [Opening { area: Rect.of_pixels(0, 0, 20, 10), sun: -up, brightness: 1 }])
+  origin = Origin { bud: 0, position: vec2(10.0, 56.0), heading: vec2(1.0, 0.0), span: 0 }
+  var rng = random.new(1)
+  var shoot = Shoot.leader(origin, edit rng), end = Point.nearest(origin.position)
+  for id in 1..=100 {
+    step = step_from(end, origin.heading, :ahead)
+    shoot.advance(id, step, room, light, id)
+    expect not shoot.is_exhausted()
+    end = step.to
+  }
+}
+
 test "a side shoot is short, however well it's doing" {
   expect stamina(false, 5, up, each(1..=20)) is some(length) and 12 <= length <= 37
 }
