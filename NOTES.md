@@ -1,19 +1,7 @@
 # Notes
 
 ## Open questions about the spec
-- The artist supplies "pruning times", but the spec doesn't say where the cut falls. She may name a
-  point, and the living stem nearest to it is cut. With a time alone, the longest stem loses its
-  last third.
-- A tip can't go round a wall as it does a pole. So it twines around poles, and clings to walls,
-  floors and ceilings, following them round corners. Other stems give it no hold.
-- Should a tip twine around every pole that it touches? So that it doesn't tie knots, it ignores one
-  that it has let go of, and the part before any place where a wall pushed it off. A side shoot
-  ignores the pole that it started on, or it would only follow its parent.
-- Should every sleeping bud compete each day? Only those that stir do, so a shaded tip may grow while
-  a sunlit bud sleeps. Otherwise the best-lit buds would all wake, and starve the leader.
-- Should the buds share the whole store? They share the day's income, so savings only go to lean days.
-- Is the shaded end of an unforked stem a "branch"? A branch starts at the seed or at a fork, so such
-  an end lives while any leaf back to that fork is lit. It could die back leaf by leaf instead.
+None.
 
 ## Rules that must always hold
 1. Growth never spends more whole units of energy than the plant has stored.
@@ -33,11 +21,17 @@
 ## Other rules that a user would notice
 - The seed holds 1,200 units, and a 5-pixel segment costs 10, with its leaf and later thickening.
   An unshaded leaf gathers 9 a day in ordinary daylight, and each leaf in the way takes 40% of that.
-- The buds share the day's income. The store only tops that up to one tip's growth on a lean day.
+- The buds share the day's income, and not the whole store. The store only tops that up to one
+  tip's growth on a lean day.
 - Among equally lit buds, growing tips go first, oldest first, and then sleeping buds.
 - A sleeping bud only asks for energy now and then: more often in good light, and not if it's
-  crowded or near a growing tip. It wakes if it gets any.
-- A sunbeam gets through any crack. The glow seeps around corners, and through a crack of 9 pixels, or
+  crowded or near a growing tip. It wakes if it gets any. Only the buds that stir in this way
+  compete, so a shaded tip may grow while a sunlit bud sleeps.
+- A tip twines around poles, and clings to walls, floors and ceilings, following them round corners.
+  Other stems give it no hold.
+- So that it doesn't tie knots, a tip ignores a pole that it has let go of, and the part before any
+  place where a wall pushed it off. A side shoot ignores the pole that it started on.
+- A sunbeam gets through any crack. The glow seeps around corners, and through one of 9 pixels, or
   of 5 if that lines up with its 5-pixel grid. A stem needs about 12.
 - Cracks only count for less in choosing the way: where a tip heads, whether it's getting nearer, and
   which bud takes over from a lost leader. Their light feeds leaves and ranks buds like any other,
@@ -47,13 +41,17 @@
 - A shoot stops circling and drooping when it stops growing for good.
 - The leader grows until it reaches an opening, hangs too far or stops getting nearer to the light.
   Until an opening is reached, another bud then takes over. Side shoots are short.
+- A pruning cuts the living stem nearest to its point. With a day alone, the longest stem loses its
+  last third.
 - A bud that a cut wakes is a leader, but competes for energy like any other.
 - The seed has one sleeping bud. A pruning that finds no stem, or no bud below it, prints a warning.
 - Prunings on the same day happen in the order that they're listed.
+- A branch starts at the seed or at a fork, so the shaded end of an unforked stem lives while any
+  leaf back to that fork is lit.
 - A branch withers after 12 days in a row in which its best leaf gets at most 21% of daylight and at
   most a quarter of what the vine's best leaf gets. A growing leader is spared, unless no leaf has
-  any light. Withered stems turn brown, drop their leaves and later crumble. A fork is still a fork
-  after one of its arms has died.
+  any light. Withered stems and their leaves turn brown. The leaves drop, and the stems later
+  crumble. A fork is still a fork after one of its arms has died.
 - Widths are worked out 24 times in a run, so the more days it has, the later a young stem thickens.
 - A leaf that's cut off falls at once, and from then on neither gathers energy nor casts shade.
 - A root on a floor or against a wall is moved up to 5 pixels clear of it.
