@@ -11,12 +11,17 @@ None.
 4. Pruning removes everything beyond the cut, and nothing else.
 5. Pruning wakes the nearest sleeping bud below the cut, and no other.
 6. The vine stays in one piece: nothing lives on beyond a dead stem, and no stem comes loose.
-7. The same scene always gives the same picture.
+7. The same scene and options always give the same picture.
 8. Every segment is 5 pixels long, on a pole too, and a tip grows at most six in a day. A segment's
    ends are rounded to a tenth of a pixel, so it may measure from 4.85 to 5.15.
 9. When a way at least 20 pixels wide leads to an opening, a gap that's too narrow for a stem doesn't
    hold the vine back.
-10. A run that exits 0 has drawn at least one stem.
+10. A run that exits 0 has grown at least one stem. It warns "no stem to show" if, and only if, its
+    layer, still or whole sheet has none.
+11. Every layer, still and frame shows the very vine of the full time-lapse, with its stems in place
+    to a tenth of a pixel, joined and clear of walls.
+12. Every stem is in exactly one of the layers `behind` and `front`.
+13. Nothing in a sheet spills into another cell.
 
 ## Other rules that a user would notice
 - The seed holds 1,200 units, and a 5-pixel segment costs 10, with its leaf and later thickening.
@@ -57,4 +62,11 @@ None.
 - A root on a floor or against a wall is moved up to 5 pixels clear of it.
 - Leaves may lie over a wall. Flowers mark good light, and cost nothing.
 - `--out` is refused, with exit code 2, if that file holds the very scene that was read.
-- The picture has a frame of 26 pixels around the room, and rests for 10 days' time before it loops.
+- The picture has a frame of 26 pixels around the room, and rests for 10 days' time before it loops
+  or, with `--once`, stops.
+- A layer loops and fades like the whole picture, unless another option says otherwise.
+- A still or a frame of the whole room shows a pruning's ring, if the time-lapse does at that moment.
+  So the stills of the cut's day and the next both have it.
+- A leaf that reaches past the picture's frame is cut off there, in a cell as in a still.
+- Too late a `--day` is refused once the scene has been read, and before the vine is grown. So it
+  exits 2 even if nothing would have grown.
