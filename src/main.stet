@@ -1,11 +1,11 @@
-// vine SCENE [--out FILE] [--speed DAYS]
+// vine SCENE [--out FILE] [--speed DAYS] [--layer NAME]
 //
 // Reads a room from a JSON file, grows a vine in it, and writes the time-lapse as an animated SVG.
 import cli
 import io
 import system
 import ./light { Light }
-import ./picture
+import ./picture { Layer, Picture }
 import ./plant
 import ./scene
 
@@ -16,10 +16,11 @@ data Options {
   scene: cli.FileOrDash,  // the room, as JSON, or - for standard input
   out: cli.File?,         // save the picture here, instead of printing it
   speed: Speed = 3,       // days of growth in each second of the animation
+  layer: Layer?,          // draw only the plant, or one side of it
 }
 
 Options is cli.Cli {
-  scene as "SCENE", out as "-o --out FILE", speed as "--speed DAYS"
+  scene as "SCENE", out as "-o --out FILE", speed as "--speed DAYS", layer as "--layer"
 }
 
 // The ways that a run can fail. Each one holds the message for the user.
@@ -31,17 +32,18 @@ fn holds_scene(path: Path, source: [u8]) -> Bool {
   stat.kind is :file and stat.size > 0 and stat.size == source.size and io.read(path) == source
 }
 
-// This uses no port, so the same scene and speed always give the same picture.
-fn render(source: [u8], speed: Speed) -> (Text, List<plant.Cut>) uses nothing {
-  // No picture is made without a stem. The tree's first segment is the seed, which isn't drawn.
+// This uses no port, so the same scene and options always give the same picture.
+fn render(source: [u8], layer: Layer?, speed: Speed) -> (Picture, List<plant.Cut>) uses nothing {
+  // No picture is made unless a stem has grown. The tree's first segment is the seed, which isn't
+  // drawn.
   claim if succeeds { picture.draw returned _ }
-  claim before picture.draw(_, _, drawn, _) { drawn.tree.size() > 1 }
+  claim before picture.draw(_, _, drawn, _, _) { drawn.tree.size() > 1 }
 
   setting = scene.parse(source) catch e { fail Failure.bad_scene(e.message) }
   light = Light(setting.room, setting.openings)
   vine = plant.grow(setting, light)
   if vine.tree.size() == 1 { fail Failure.bad_scene("root has no room to grow") }
-  (picture.draw(setting, light, vine, speed), vine.cuts)
+  (picture.draw(setting, light, vine, layer, speed), vine.cuts)
 }
 
 fn run(options: Options) {
@@ -54,10 +56,11 @@ fn run(options: Options) {
     if is_scene { fail Failure.read_failed("--out would overwrite the scene") }
   }
 
-  (svg, cuts) = render(source, options.speed)
+  (drawn, cuts) = render(source, options.layer, options.speed)
   for cut in cuts { warn_if_fruitless(cut) }
+  if not drawn.has_stem { io.print_error("vine: no stem to show") }
 
-  io.save_or_print(options.out?.path(), add => add(svg)) catch e {
+  io.save_or_print(options.out?.path(), add => add(drawn.svg)) catch e {
     fail Failure.write_failed("{e}")
   }
 }

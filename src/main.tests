@@ -1,5 +1,5 @@
 // These tests run the real main on a simulated machine.
-import server/scenarios { CommandResult, read_file, run_command }
+import server/scenarios { CommandResult, read_file, run_command, write_file }
 
 const cell = `{"width": 200, "height": 150, "root": [40, 150], "days": 6, `
   + `"walls": [{"x": 90, "y": 60, "width": 20, "height": 90}], `
@@ -128,4 +128,33 @@ test "a vine only flowers in good light" with scenarios {
     expect run_command("-", input: longer).stdout.contains("<use href='#flower'")
     expect not run_command("-", input: dim).stdout.contains("<use href='#flower'")
   })
+}
+
+test "a layer with no stem is written anyway, with a warning" with scenarios {
+  with_tool(() => {
+    expect run_command("cell.json --layer behind -o cell.svg")
+      == CommandResult { stderr: "vine: no stem to show\n" }
+    expect read_file("cell.svg") is some(svg) and svg.contains("width='252' height='202'")
+    expect run_command("cell.json --layer {each("front", "vine")} -o cell.svg") == CommandResult {}
+  })
+}
+
+// The options are refused with this message, nothing is printed, and --out is left alone.
+fn expect_bad_options(options: Str, message: Str) {
+  refusal = CommandResult { exit_code: 2, stderr: "vine: {message}\n" }
+  write_file("kept.svg", "kept")
+  for out in ["", " -o new.svg", " -o kept.svg"] {
+    expect run_command("cell.json {options}{out}") == refusal
+  }
+
+  expect read_file("new.svg") is none and read_file("kept.svg") == "kept"
+}
+
+test "an unknown layer is refused" with scenarios {
+  with_tool(
+    () => expect_bad_options(
+      "--layer roots",
+      "--layer has to be one of vine, behind, front (see --help)",
+    )
+  )
 }

@@ -20,7 +20,7 @@ const days_to_crumble = 16
 // A few segments in a row that look alike, and so are drawn as one path.
 data Piece { ids: List<Id>, widths: List<Key> = [] }
 
-// The poles are drawn between these two.
+// The paths on each side of the poles. Each side has to go in a `group`.
 pub data Layers { behind: Text, in_front: Text }
 
 pub fn draw(plant: Plant, timeline: Timeline) -> Layers {
@@ -33,10 +33,10 @@ pub fn draw(plant: Plant, timeline: Timeline) -> Layers {
     layer.add(draw_piece(piece, plant, timeline))
   }
 
-  Layers { behind: group(behind), in_front: group(in_front) }
+  Layers { behind, in_front }
 }
 
-fn group(paths: Str) -> Text {
+pub fn group(paths: Str) -> Text {
   "<g fill='none' stroke-linecap='round' stroke-linejoin='round'>\n{paths}</g>\n"
 }
 

@@ -5,11 +5,9 @@ import collections
 import json
 import math
 import os
-import random
 
 from replay import SVG, TICKS_PER_DAY, Picture, numbers
-
-SCENES = os.path.join(os.path.dirname(os.path.abspath(__file__)), "..", "scenes")
+from rooms import SCENES, TOWER, generated_room, sample
 
 # In ticks: how long a cut stem takes to fade, and when a withered one drops its leaves and crumbles.
 CUT_FADE = 3
@@ -313,55 +311,17 @@ def check(scene):
     return picture
 
 
-def generated_room(seed):
-    """A room with thin walls and specks, poles that run through them, and prunings."""
-    rng = random.Random(seed)
-    width, height, days = rng.randint(120, 320), rng.randint(120, 320), rng.randint(20, 60)
-
-    def place():
-        return [rng.randint(0, width), rng.randint(0, height)]
-
-    # Walls keep out of the strips at the top and the bottom, where the opening and the root are.
-    def wall():
-        thin, long = rng.choice([1, 1, 2, 12]), rng.randint(1, 80)
-        across, down = rng.choice([(thin, long), (long, thin), (thin, thin)])
-        x, y = rng.randint(0, width - across), rng.randint(10, height - 15 - down)
-        return {"x": x, "y": y, "width": across, "height": down}
-
-    opening = {"x": rng.randint(0, width - 40), "y": 0, "width": 40, "height": 10}
-    poles = [{"from": place(), "to": place()} for _ in range(rng.randint(0, 5))]
-    return {
-        "width": width,
-        "height": height,
-        "days": days,
-        "seed": seed,
-        "root": [rng.randint(0, width), height],
-        "walls": [wall() for _ in range(rng.randint(2, 12))],
-        "poles": [pole for pole in poles if pole["from"] != pole["to"]],
-        "openings": [{**opening, "slant": rng.randint(-60, 60), "brightness": rng.choice([20, 100, 300])}],
-        "prunings": [
-            {"day": rng.randint(1, days), "at": rng.choice([None, place()])} for _ in range(rng.randint(0, 4))
-        ],
-    }
-
-
 for name in sorted(os.listdir(SCENES)):
-    with open(os.path.join(SCENES, name)) as file:
-        scene = json.load(file)
+    scene = sample(name)
     for seed in (1, 2, 3):
         assert len(check({**scene, "seed": seed}).stems) > 100
     check_cut_to_the_ground(scene)
     assert finds_the_light(scene), f"{name} needs another seed"
     assert sum(finds_the_light({**scene, "seed": seed}) for seed in range(20)) >= 14
 
-with open(os.path.join(SCENES, "dungeon.json")) as file:
-    assert min(check_colors(Picture(json.load(file)))) > 0, "the dungeon has withered stems and leaves"
+assert min(check_colors(Picture(sample("dungeon.json")))) > 0, "the dungeon has withered stems and leaves"
 
-# Leaves that are cut off this high on the last day are still falling when the loop ends.
-tower = {"width": 200, "height": 900, "days": 40, "root": [100, 900], "walls": [], "prunings": [{"day": 40}]}
-tower["poles"] = [{"from": [100, 900], "to": [100, 0]}]
-tower["openings"] = [{"x": 80, "y": 0, "width": 40, "height": 10}]
-assert check(tower).cuts[0].place[1] < 350
+assert check(TOWER).cuts[0].place[1] < 350
 
 pictures = [check(generated_room(seed)) for seed in range(60)]
 assert sum(len(picture.stems) for picture in pictures) > 3000, "the rooms have real vines in them"

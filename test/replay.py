@@ -103,15 +103,24 @@ class Cut:
         self.tick = round(float(circle[0].get("keyTimes").split(";")[1]) * end) + 2
 
 
+def draw(scene, *options):
+    """Runs the program, and returns its SVG and its warnings."""
+    command = [os.environ["PROGRAM"], "-", *map(str, options)]
+    result = subprocess.run(command, input=json.dumps(scene).encode(), capture_output=True)
+    assert result.returncode == 0, result.stderr
+    return xml.fromstring(result.stdout), result.stderr.decode()
+
+
+def stem_paths(svg):
+    return [path for path in svg.iter(SVG + "path") if path.get("stroke-opacity") and not path.get("fill")]
+
+
 class Picture:
     def __init__(self, scene):
-        command = [os.environ["PROGRAM"], "-"]
-        result = subprocess.run(command, input=json.dumps(scene).encode(), capture_output=True)
-        assert result.returncode == 0, result.stderr
         self.scene = scene
-        self.svg = xml.fromstring(result.stdout)
+        self.svg, _ = draw(scene)
         self.end = scene["days"] * TICKS_PER_DAY + REST_TICKS
-        paths = [path for path in self.svg.iter(SVG + "path") if path.get("stroke-opacity") in ("0", "1")]
+        paths = stem_paths(self.svg)
         self.stems = sorted((Stem(path, self.end) for path in paths), key=lambda stem: stem.born)
         self.cuts = [Cut(circle, self.end) for circle in self.svg.findall(SVG + "circle")]
         self.leaves, self.flowers = [], []

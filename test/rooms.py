@@ -1,0 +1,48 @@
+# The scenes that the scripts share.
+import json
+import os
+import random
+
+SCENES = os.path.join(os.path.dirname(os.path.abspath(__file__)), "..", "scenes")
+
+# Leaves that are cut off this high on the last day are still falling when the loop ends.
+TOWER = {"width": 200, "height": 900, "days": 40, "root": [100, 900], "walls": [], "prunings": [{"day": 40}]}
+TOWER["poles"] = [{"from": [100, 900], "to": [100, 0]}]
+TOWER["openings"] = [{"x": 80, "y": 0, "width": 40, "height": 10}]
+
+
+def sample(name):
+    with open(os.path.join(SCENES, name)) as file:
+        return json.load(file)
+
+
+def generated_room(seed):
+    """A room with thin walls and specks, poles that run through them, and prunings."""
+    rng = random.Random(seed)
+    width, height, days = rng.randint(120, 320), rng.randint(120, 320), rng.randint(20, 60)
+
+    def place():
+        return [rng.randint(0, width), rng.randint(0, height)]
+
+    # Walls keep out of the strips at the top and the bottom, where the opening and the root are.
+    def wall():
+        thin, long = rng.choice([1, 1, 2, 12]), rng.randint(1, 80)
+        across, down = rng.choice([(thin, long), (long, thin), (thin, thin)])
+        x, y = rng.randint(0, width - across), rng.randint(10, height - 15 - down)
+        return {"x": x, "y": y, "width": across, "height": down}
+
+    opening = {"x": rng.randint(0, width - 40), "y": 0, "width": 40, "height": 10}
+    poles = [{"from": place(), "to": place()} for _ in range(rng.randint(0, 5))]
+    return {
+        "width": width,
+        "height": height,
+        "days": days,
+        "seed": seed,
+        "root": [rng.randint(0, width), height],
+        "walls": [wall() for _ in range(rng.randint(2, 12))],
+        "poles": [pole for pole in poles if pole["from"] != pole["to"]],
+        "openings": [{**opening, "slant": rng.randint(-60, 60), "brightness": rng.choice([20, 100, 300])}],
+        "prunings": [
+            {"day": rng.randint(1, days), "at": rng.choice([None, place()])} for _ in range(rng.randint(0, 4))
+        ],
+    }
