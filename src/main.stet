@@ -1,4 +1,4 @@
-// vine SCENE [--out FILE] [--speed DAYS] [--layer NAME]
+// vine SCENE [--out FILE] [--speed DAYS] [--layer NAME] [--once]
 //
 // Reads a room from a JSON file, grows a vine in it, and writes the time-lapse as an animated SVG.
 import cli
@@ -8,6 +8,7 @@ import ./light { Light }
 import ./picture { Layer, Picture }
 import ./plant
 import ./scene
+import ./timeline { Playback }
 
 type Speed = F64 where 0.01 <= it <= 1000.0, "must be from 0.01 to 1000"
 
@@ -17,10 +18,15 @@ data Options {
   out: cli.File?,         // save the picture here, instead of printing it
   speed: Speed = 3,       // days of growth in each second of the animation
   layer: Layer?,          // draw only the plant, or one side of it
+  once: Bool,             // play the time-lapse once, and hold the grown vine
 }
 
 Options is cli.Cli {
   scene as "SCENE", out as "-o --out FILE", speed as "--speed DAYS", layer as "--layer"
+}
+
+fn Options.playback(self) -> Playback {
+  if @once { :once(@speed) } else { :looping(@speed) }
 }
 
 // The ways that a run can fail. Each one holds the message for the user.
@@ -33,7 +39,8 @@ fn holds_scene(path: Path, source: [u8]) -> Bool {
 }
 
 // This uses no port, so the same scene and options always give the same picture.
-fn render(source: [u8], layer: Layer?, speed: Speed) -> (Picture, List<plant.Cut>) uses nothing {
+fn render(source: [u8], layer: Layer?, playback: Playback) -> (Picture, List<plant.Cut>)
+    uses nothing {
   // No picture is made unless a stem has grown. The tree's first segment is the seed, which isn't
   // drawn.
   claim if succeeds { picture.draw returned _ }
@@ -43,7 +50,7 @@ fn render(source: [u8], layer: Layer?, speed: Speed) -> (Picture, List<plant.Cut
   light = Light(setting.room, setting.openings)
   vine = plant.grow(setting, light)
   if vine.tree.size() == 1 { fail Failure.bad_scene("root has no room to grow") }
-  (picture.draw(setting, light, vine, layer, speed), vine.cuts)
+  (picture.draw(setting, light, vine, layer, playback), vine.cuts)
 }
 
 fn run(options: Options) {
@@ -56,7 +63,7 @@ fn run(options: Options) {
     if is_scene { fail Failure.read_failed("--out would overwrite the scene") }
   }
 
-  (drawn, cuts) = render(source, options.layer, options.speed)
+  (drawn, cuts) = render(source, options.layer, options.playback())
   for cut in cuts { warn_if_fruitless(cut) }
   if not drawn.has_stem { io.print_error("vine: no stem to show") }
 

@@ -158,3 +158,11 @@ test "an unknown layer is refused" with scenarios {
     )
   )
 }
+
+test "--once neither loops nor fades, and keeps to --speed" with scenarios {
+  with_tool(() => {
+    svg = run_command("cell.json --once --speed 2").stdout
+    expect svg.contains("attributeName='d' dur='8.000s' fill='freeze'")
+    expect not svg.contains("repeatCount") and not svg.contains("attributeName='opacity'")
+  })
+}

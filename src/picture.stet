@@ -5,10 +5,10 @@ import ./flower_art
 import ./leaf_art
 import ./light { Light }
 import ./room { Rect, units_per_pixel }
-import ./plant { Plant, ticks_per_day }
+import ./plant { Plant }
 import ./scene { Scene }
 import ./stem_art
-import ./timeline { Timeline }
+import ./timeline { Playback, Timeline }
 
 // The plant without its room: all of it, or what's on one side of the poles.
 pub type Layer = vine | behind | front
@@ -24,13 +24,9 @@ pub fn draw(
   light: Light,
   plant: Plant,
   layer: Layer?,
-  days_per_second: F64,
+  playback: Playback,
 ) -> Picture {
-  timeline = Timeline {
-    last_tick: plant.now,
-    ticks_per_second: days_per_second * F64(ticks_per_day),
-  }
-
+  timeline = Timeline { last_tick: plant.now, playback }
   scenery = if layer is none { draw_room(scene, light) } else { Scenery {} }
   body = compose(scenery, light, plant, layer, timeline)
   document(scene.room.bounds.padded(frame_width), scenery.definitions, body)
@@ -77,6 +73,7 @@ fn compose(
 
 // The vine fades at the very end of the loop, so that it doesn't snap back to a seed.
 fn fading_out(layer: Str, timeline: Timeline) -> Text {
+  if timeline.playback is not :looping(_) { return layer }
   fade = timeline.animate("opacity", [(timeline.end() - 8, "1"), (timeline.end(), "0")])
   "<g>{fade}\n{layer}</g>\n"
 }

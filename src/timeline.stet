@@ -1,9 +1,11 @@
-// Turns values that change from tick to tick into SVG animations, which all loop together.
+// Turns values that change from tick to tick into SVG animations, which all play together.
 import ./plant { ticks_per_day }
 import ./tree { Tick }
 
-// After the last tick of growth, the picture holds still for `rest_ticks`, and then starts again.
-pub data Timeline { last_tick: Tick, ticks_per_second: F64 }
+pub type Playback = looping(days_per_second: F64) | once(days_per_second: F64)
+
+// After the last tick of growth, the picture rests for `rest_ticks`.
+pub data Timeline { last_tick: Tick, playback: Playback }
 
 const rest_ticks = 60
 
@@ -66,8 +68,13 @@ fn Timeline.element(self, opening: Str, keys: [Key]) -> Text {
   }
 
   if values.all(value => value == values[0]) { return "" }
-  seconds = (F64(@end()) / @ticks_per_second).to_fixed(3)
-  "<{opening} dur='{seconds}s' repeatCount='indefinite' keyTimes='{times.join(";")}' values='{values.join(";")}'/>"
+  (days_per_second, ending) = match @playback {
+    :looping(speed) => (speed, "repeatCount='indefinite'")
+    :once(speed) => (speed, "fill='freeze'")
+  }
+
+  seconds = (F64(@end()) / (days_per_second * F64(ticks_per_day))).to_fixed(3)
+  "<{opening} dur='{seconds}s' {ending} keyTimes='{times.join(";")}' values='{values.join(";")}'/>"
 }
 
 // How far through the loop a tick is, with enough digits to keep neighboring ticks apart.

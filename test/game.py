@@ -29,9 +29,13 @@ def texts(elements):
     return [xml.tostring(element).strip() for element in elements]
 
 
+def is_fading(element):
+    return element.find(SVG + "animate[@attributeName='opacity']") is not None
+
+
 def check_layers(picture):
     """The layers are the two groups that the whole picture has around its poles, and nothing else."""
-    behind, front = [group for group in picture.svg.findall(SVG + "g") if group.find(SVG + "animate") is not None]
+    behind, front = filter(is_fading, picture.svg)
     assert not behind.findall(f".//{SVG}use"), "a leaf or a flower is behind"
     assert len(stem_paths(behind)) + len(stem_paths(front)) == len(picture.stems)
     for layer, groups in [("behind", [behind]), ("front", [front]), ("vine", [behind, front])]:
@@ -39,10 +43,21 @@ def check_layers(picture):
         assert svg.attrib == picture.svg.attrib and texts(drawn(svg)) == texts(groups), layer
 
 
+def check_once(scene, *options):
+    """It's the loop without the groups that fade, and with each animation held at its end."""
+    loop, once = export(scene, *options), export(scene, "--once", *options)
+    for element in loop.iter():
+        element.attrib = dict(("fill", "freeze") if pair[0] == "repeatCount" else pair for pair in element.items())
+    unfaded = [part for element in drawn(loop) for part in (element[1:] if is_fading(element) else [element])]
+    assert once.attrib == loop.attrib and texts(drawn(once)) == texts(unfaded)
+
+
 def check(scene):
     try:
         picture = Picture(scene)
         check_layers(picture)
+        check_once(scene)
+        check_once(scene, "--layer", "vine")
     except Exception:
         print("In this scene:", json.dumps(scene))
         raise
