@@ -1,8 +1,10 @@
-// Turns values that change from tick to tick into SVG animations, which all play together.
+// Turns values that change from tick to tick into SVG animations, which all play together, or
+// into what those show at one tick.
+import ./blend
 import ./plant { ticks_per_day }
 import ./tree { Tick }
 
-pub type Playback = looping(days_per_second: F64) | once(days_per_second: F64)
+pub type Playback = looping(days_per_second: F64) | once(days_per_second: F64) | still(Tick)
 
 // After the last tick of growth, the picture rests for `rest_ticks`.
 pub data Timeline { last_tick: Tick, playback: Playback }
@@ -43,8 +45,25 @@ pub fn Timeline.transform(self, kind: Str, keys: [Key]) -> Text {
   @element("animateTransform attributeName='transform' type='{kind}'", keys)
 }
 
+// What goes in the attribute itself. A still has the value at its tick. An animation has the last
+// one, for a viewer that doesn't play it.
+pub fn Timeline.value(self, keys: [Key]) -> Text {
+  :still(tick) = @playback else return last(keys)
+  whole = @stretched(keys)
+  next = whole.partition_point(key => key.0 < tick)
+  (end, to) = whole[next]
+  if end == tick { return to }
+
+  (start, from) = whole[next - 1]
+  blend.between(from, to, F64(tick - start) / F64(end - start))
+}
+
+// A still leaves out a thing whose size, width or opacity has a `value` of zero. An animation keeps
+// it, to show at other times.
+pub fn Timeline.omits(self, value: Str) -> Bool { @playback is :still(_) and blend.is_zero(value) }
+
 // The keys have to be in order. The first value holds from the start, and the last to the end.
-fn Timeline.element(self, opening: Str, keys: [Key]) -> Text {
+fn Timeline.stretched(self, keys: [Key]) -> List<Key> {
   require not keys.is_empty()
 
   var whole: List<Key> = [(0, keys[0].1)]
@@ -58,6 +77,17 @@ fn Timeline.element(self, opening: Str, keys: [Key]) -> Text {
   }
 
   whole.push((@end(), last(keys)))
+  whole
+}
+
+fn Timeline.element(self, opening: Str, keys: [Key]) -> Text {
+  (days_per_second, ending) = match @playback {
+    :looping(speed) => (speed, "repeatCount='indefinite'")
+    :once(speed) => (speed, "fill='freeze'")
+    :still(_) => return ""
+  }
+
+  whole = @stretched(keys)
 
   // A key is only worth writing where the value starts or stops changing.
   var times = List<Text>(), values = List<Str>()
@@ -68,11 +98,6 @@ fn Timeline.element(self, opening: Str, keys: [Key]) -> Text {
   }
 
   if values.all(value => value == values[0]) { return "" }
-  (days_per_second, ending) = match @playback {
-    :looping(speed) => (speed, "repeatCount='indefinite'")
-    :once(speed) => (speed, "fill='freeze'")
-  }
-
   seconds = (F64(@end()) / (days_per_second * F64(ticks_per_day))).to_fixed(3)
   "<{opening} dur='{seconds}s' {ending} keyTimes='{times.join(";")}' values='{values.join(";")}'/>"
 }

@@ -20,3 +20,21 @@ test "an animation that plays once holds its last value" {
     == "<animate attributeName='r' dur='10.000s' fill='freeze'"
       + " keyTimes='0;.2500;.5000;1' values='1;1;5;5'/>"
 }
+
+fn still(tick: Tick) -> Timeline { Timeline { ..ten_seconds, playback: :still(tick) } }
+
+test "a still has the value that the animation has reached, and no animation" {
+  keys: List<Key> = [(10, "1"), (20, "5"), (20, "5"), (30, "0")]
+  expect [0, 10, 11, 20, 25, 30, 100].map(tick => still(tick).value(keys))
+    == ["1", "1", "1.4", "5", "2.5", "0", "0"]
+  expect still(15).animate("r", keys) == ""
+}
+
+test "a still follows the animation where that hurries to its end" {
+  expect still(95).value([(90, "6"), (102, "0")]) == "3"
+
+  late: List<Key> = [(20, "5"), (130, "5"), (140, "0")]
+  expect still(99).value(late) == "5" and still(100).value(late) == "0"
+}
+
+expect still(5).omits("0") and not still(5).omits("0.1") and not ten_seconds.omits("0")
