@@ -4,7 +4,7 @@ import ./canopy { Leaf }
 import ./light { Light }
 import ./plant { Plant, ticks_per_day }
 import ./room { Point }
-import ./timeline { Key, Timeline, go_on, last }
+import ./timeline { Key, Timeline, go_on }
 
 pub const definitions = """
   <g id='flower'>
@@ -45,8 +45,11 @@ fn draw_flowers(leaf: Leaf, plant: Plant, timeline: Timeline) -> Text {
 
   var scales: List<Key> = [(opening, "0"), (opened, "1")]
   if died is some(tick) { go_on(edit scales, tick, [(1, "0")]) }
+  size = timeline.value(scales)
+  if timeline.omits(size) { return "" }
+
   at = plant.stems.end(leaf.segment)
   degrees = (-leaf.direction.y).atan2(-leaf.direction.x).to_degrees().to_fixed(0)
   "<g transform='translate({at.x} {at.y}) rotate({degrees})'>"
-    + "<use href='#flower' transform='scale({last(scales)})'>{timeline.transform("scale", scales)}</use></g>\n"
+    + "<use href='#flower' transform='scale({size})'>{timeline.transform("scale", scales)}</use></g>\n"
 }

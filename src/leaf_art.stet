@@ -64,11 +64,13 @@ fn draw_leaf(leaf: Leaf, plant: Plant, light: Light, timeline: Timeline) -> Text
     go_on(edit scales, landed, [(2, "0 0")])
   }
 
+  current_size = timeline.value(scales)
+  if timeline.omits(current_size) { return "" }
   degrees = leaf.direction.y.atan2(leaf.direction.x).to_degrees().to_fixed(0)
 
-  "<g transform='translate({last(places)})'>{timeline.transform("translate", places)}"
+  "<g transform='translate({timeline.value(places)})'>{timeline.transform("translate", places)}"
     + "<g transform='rotate({degrees})'>"
-    + "<use href='#leaf' transform='scale({last(scales)})' fill='{last(colors)}'>"
+    + "<use href='#leaf' transform='scale({current_size})' fill='{timeline.value(colors)}'>"
     + timeline.transform("scale", scales)
     + timeline.animate("fill", colors)
     + "</use></g></g>\n"

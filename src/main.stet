@@ -1,16 +1,18 @@
-// vine SCENE [--out FILE] [--speed DAYS] [--layer NAME] [--once]
+// vine SCENE [--out FILE] [--speed DAYS] [--layer NAME] [--once | --day D]
 //
-// Reads a room from a JSON file, grows a vine in it, and writes the time-lapse as an animated SVG.
+// Reads a room from a JSON file, grows a vine in it, and writes the time-lapse as an animated SVG,
+// or stills of it.
 import cli
 import io
 import system
 import ./light { Light }
 import ./picture { Layer, Picture }
-import ./plant
+import ./plant { ticks_per_day }
 import ./scene
-import ./timeline { Playback }
+import ./timeline { Playback, rest_days }
 
 type Speed = F64 where 0.01 <= it <= 1000.0, "must be from 0.01 to 1000"
+type StillDay = Int where it >= 1, "must be at least 1"
 
 // Grows a climbing plant through a room, and draws it as an animated SVG.
 data Options {
@@ -19,18 +21,36 @@ data Options {
   speed: Speed = 3,       // days of growth in each second of the animation
   layer: Layer?,          // draw only the plant, or one side of it
   once: Bool,             // play the time-lapse once, and hold the grown vine
-}
+  day: StillDay?,         // draw a still of the end of this day
+} where not (once and day is not none), "--once and --day can't be given together"
 
 Options is cli.Cli {
-  scene as "SCENE", out as "-o --out FILE", speed as "--speed DAYS", layer as "--layer"
-}
-
-fn Options.playback(self) -> Playback {
-  if @once { :once(@speed) } else { :looping(@speed) }
+  scene as "SCENE",
+  out as "-o --out FILE",
+  speed as "--speed DAYS",
+  layer as "--layer",
+  day as "--day D"
 }
 
 // The ways that a run can fail. Each one holds the message for the user.
-type Failure = bad_scene(Text) | read_failed(Text) | write_failed(Text)
+type Failure = bad_scene(Text) | bad_option(Text) | read_failed(Text) | write_failed(Text)
+
+fn Options.playback(self, days: scene.Day) -> Playback {
+  // Every day up to the end of the rest has its still, and no later one does.
+  claim fails == (@day is some(day) and day > days + 10)
+  claim if succeeds and @day is some(day) { result is :still(tick) and tick == 6 * day }
+
+  if @day is some(day) {
+    last_day = days + rest_days
+    if day > last_day {
+      fail Failure.bad_option("--day: must be from 1 to {last_day} for this scene")
+    }
+
+    return :still(day * ticks_per_day)
+  }
+
+  if @once { :once(@speed) } else { :looping(@speed) }
+}
 
 // This goes by what the file holds, since a scene that comes through a pipe has no name to compare.
 fn holds_scene(path: Path, source: [u8]) -> Bool {
@@ -39,18 +59,18 @@ fn holds_scene(path: Path, source: [u8]) -> Bool {
 }
 
 // This uses no port, so the same scene and options always give the same picture.
-fn render(source: [u8], layer: Layer?, playback: Playback) -> (Picture, List<plant.Cut>)
-    uses nothing {
+fn render(source: [u8], options: Options) -> (Picture, List<plant.Cut>) uses nothing {
   // No picture is made unless a stem has grown. The tree's first segment is the seed, which isn't
   // drawn.
   claim if succeeds { picture.draw returned _ }
   claim before picture.draw(_, _, drawn, _, _) { drawn.tree.size() > 1 }
 
   setting = scene.parse(source) catch e { fail Failure.bad_scene(e.message) }
+  playback = options.playback(setting.days)
   light = Light(setting.room, setting.openings)
   vine = plant.grow(setting, light)
   if vine.tree.size() == 1 { fail Failure.bad_scene("root has no room to grow") }
-  (picture.draw(setting, light, vine, layer, playback), vine.cuts)
+  (picture.draw(setting, light, vine, options.layer, playback), vine.cuts)
 }
 
 fn run(options: Options) {
@@ -63,7 +83,7 @@ fn run(options: Options) {
     if is_scene { fail Failure.read_failed("--out would overwrite the scene") }
   }
 
-  (drawn, cuts) = render(source, options.layer, options.playback())
+  (drawn, cuts) = render(source, options)
   for cut in cuts { warn_if_fruitless(cut) }
   if not drawn.has_stem { io.print_error("vine: no stem to show") }
 
@@ -90,7 +110,7 @@ fn main() -> u8 {
   run(options) catch failure {
     return match failure {
       :bad_scene(message) => report_error(1, message)
-      :read_failed(message) => report_error(2, message)
+      :bad_option(message) | :read_failed(message) => report_error(2, message)
       :write_failed(message) => report_error(3, message)
     }
   }

@@ -166,3 +166,37 @@ test "--once neither loops nor fades, and keeps to --speed" with scenarios {
     expect not svg.contains("repeatCount") and not svg.contains("attributeName='opacity'")
   })
 }
+
+test "--day goes from 1 to the end of the rest" with scenarios {
+  with_tool(() => {
+    for day in [1, 16] {
+      expect run_command("cell.json --day {day} -o cell.svg") == CommandResult {}
+    }
+
+    for day in [17, Int.max_value()] {
+      expect_bad_options("--day {day}", "--day: must be from 1 to 16 for this scene")
+    }
+
+    for day in [0, -1] {
+      expect_bad_options("--day {day}", "--day: must be at least 1 (see --help)")
+    }
+
+    for day in ["1.5", "last"] {
+      expect_bad_options("--day {day}", "--day has to be an integer (see --help)")
+    }
+  })
+}
+
+test "options that don't go together are refused by name" with scenarios {
+  with_tool(() => {
+    expect_bad_options("--once --day 3", "--once and --day can't be given together (see --help)")
+  })
+}
+
+test "a still has no animation, whatever the speed" with scenarios {
+  with_tool(() => {
+    still = run_command("cell.json --day 3")
+    expect still.exit_code == 0 and not still.stdout.contains("<animate")
+    expect run_command("cell.json --day 3 --speed 1000") == still
+  })
+}

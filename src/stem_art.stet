@@ -1,7 +1,7 @@
 // Draws the stems as they lengthen, thicken and darken. All lengths are in tenths of a pixel.
 import ./plant { Plant, ticks_per_day }
 import ./room { clearance }
-import ./timeline { Key, Timeline, go_on, last, stages }
+import ./timeline { Key, Timeline, go_on, stages }
 import ./tree { Id, Tick }
 
 // A stem's color at each age, in days.
@@ -98,18 +98,19 @@ fn thicken(edit pieces: [Piece], plant: Plant) {
   }
 }
 
-// The attributes give the last day's look, for a viewer that doesn't play animations.
 fn draw_piece(piece: Piece, plant: Plant, timeline: Timeline) -> Text {
-  outlines =
-    plant.stems.moving_ticks(piece.ids).map(tick => (tick, outline(piece.ids, plant, tick)))
   first = piece.ids[0]
+  opacities = fading(first, plant)
+  (thickness, opacity) = (timeline.value(piece.widths), timeline.value(opacities))
+  if timeline.omits(thickness) or timeline.omits(opacity) { return "" }
+
+  outlines = outline_keys(piece.ids, plant, timeline)
   var colors =
     stages(plant.stems.born(first), plant.tree.died_at(first) else plant.now, colors_by_age)
   if plant.tree.withered_at[first] is some(withered) { go_on(edit colors, withered, drying_colors) }
-  opacities = fading(first, plant)
 
-  "<path d='{last(outlines)}' stroke='{last(colors)}' stroke-width='{last(piece.widths)}'"
-    + " stroke-opacity='{last(opacities)}'>"
+  "<path d='{timeline.value(outlines)}' stroke='{timeline.value(colors)}'"
+    + " stroke-width='{thickness}' stroke-opacity='{opacity}'>"
     + timeline.animate("stroke-opacity", opacities)
     + timeline.animate("d", outlines)
     + timeline.animate("stroke", colors)
@@ -137,13 +138,30 @@ pub fn cut_marks(plant: Plant, timeline: Timeline) -> Text {
   for cut in plant.cuts {
     at = plant.stems.pose(cut.segment else continue).from
     tick = cut.day * ticks_per_day
-    svg.add("<circle cx='{at.x}' cy='{at.y}' r='0' fill='none' stroke='#fff' stroke-width='0'>")
-    svg.add(timeline.animate("r", [(tick - 2, "0"), (tick + 10, "320")]))
-    svg.add(timeline.animate("stroke-width", [(tick - 2, "0"), (tick, "50"), (tick + 10, "0")]))
+    radii: List<Key> = [(tick - 2, "0"), (tick + 10, "320")]
+    widths: List<Key> = [(tick - 2, "0"), (tick, "50"), (tick + 10, "0")]
+    thickness = timeline.value(widths)
+    if timeline.omits(thickness) { continue }
+
+    // An animation's ring rests with neither width nor radius.
+    radius: Text = if thickness == "0" { "0" } else { timeline.value(radii) }
+    svg.add("<circle cx='{at.x}' cy='{at.y}' r='{radius}'")
+    svg.add(" fill='none' stroke='#fff' stroke-width='{thickness}'>")
+    svg.add(timeline.animate("r", radii))
+    svg.add(timeline.animate("stroke-width", widths))
     svg.add("</circle>\n")
   }
 
   svg
+}
+
+// A still has just one outline, of the segments that have grown by then.
+fn outline_keys(ids: [Id], plant: Plant, timeline: Timeline) -> List<Key> {
+  if timeline.playback is :still(tick) {
+    [(tick, outline(ids.filter(id => plant.stems.born(id) <= tick), plant, tick))]
+  } else {
+    plant.stems.moving_ticks(ids).map(tick => (tick, outline(ids, plant, tick)))
+  }
 }
 
 // The path at one tick. Segments that have yet to grow are dots at its end, since every frame of a

@@ -6,10 +6,10 @@ import ./tree { Tick }
 
 pub type Playback = looping(days_per_second: F64) | once(days_per_second: F64) | still(Tick)
 
-// After the last tick of growth, the picture rests for `rest_ticks`.
+// After the last tick of growth, the picture rests for `rest_days`.
 pub data Timeline { last_tick: Tick, playback: Playback }
 
-const rest_ticks = 60
+pub const rest_days = 10
 
 // A value glides in a straight line from each key to the next.
 pub type Key = (Tick, Text)
@@ -34,7 +34,7 @@ pub fn go_on(edit keys: List<Key>, start: Tick, values: [(Int, Str)]) {
   for (days, value) in values { keys.push((start + days * ticks_per_day, value)) }
 }
 
-pub fn Timeline.end(self) -> Tick { @last_tick + rest_ticks }
+pub fn Timeline.end(self) -> Tick { @last_tick + rest_days * ticks_per_day }
 
 pub fn Timeline.animate(self, attribute: Str, keys: [Key]) -> Text {
   @element("animate attributeName='{attribute}'", keys)

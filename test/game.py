@@ -4,7 +4,7 @@
 import json
 import xml.etree.ElementTree as xml
 
-from replay import SVG, Picture, draw, stem_paths
+from replay import SVG, TICKS_PER_DAY, Picture, draw, shapes, stem_paths
 from rooms import TOWER, generated_room, sample
 
 DUNGEON, WELL = sample("dungeon.json"), sample("well.json")
@@ -52,12 +52,62 @@ def check_once(scene, *options):
     assert once.attrib == loop.attrib and texts(drawn(once)) == texts(unfaded)
 
 
+def seen(lapse, tick):
+    """The shapes of a time-lapse that can be seen at a tick, each with how it looks."""
+    for shape in lapse:
+        look = shape.at(tick)
+        if all(any(look[kind]) for kind in ("stroke-width", "stroke-opacity", "scale") if kind in look):
+            while shape.is_stem and look["d"][-2:] == [0, 0]:
+                del look["d"][-2:]  # This segment has yet to grow.
+            yield shape, look
+
+
+def check_moment(still, lapse, tick):
+    """A still has just what can be seen, in the same order. Its stems are exactly in place."""
+    assert not any("animate" in element.tag for element in still.iter())
+    found, expected = list(shapes(still, 1)), list(seen(lapse, tick))
+    assert len(found) == len(expected), f"at tick {tick}, {len(found)} shapes for {len(expected)}"
+    for shape, (original, look) in zip(found, expected):
+        assert (shape.tag, shape.fixed, shape.changing.keys()) == (original.tag, original.fixed, look.keys())
+        for kind, value in shape.at(0).items():
+            rounding = {"d": 0, "translate": 0, "stroke": 0.5, "fill": 0.5}.get(kind, 0.00005)
+            errors = [abs(a - b) for a, b in zip(value, look[kind], strict=True)]
+            assert max(errors) <= rounding + 1e-9, f"at tick {tick}, {kind} is {value}, and not {look[kind]}"
+
+
+def check_stills(scene, days, *options):
+    whole = export(scene, *options)
+    lapse = list(shapes(whole, (scene["days"] + 10) * TICKS_PER_DAY))
+    for day in days:
+        still = export(scene, "--day", day, *options)
+        assert still.attrib == whole.attrib and texts(still.find(SVG + "defs")) == texts(whole.find(SVG + "defs"))
+        check_moment(still, lapse, day * TICKS_PER_DAY)
+
+
+def eventful_days(scene):
+    cuts = [pruning["day"] + later for pruning in scene.get("prunings", []) for later in (0, 1)]
+    return {1, *cuts, scene["days"], scene["days"] + 9, scene["days"] + 10}
+
+
+def check_cut_to_the_ground():
+    """The second cut leaves no bud. Its stems last until the day ends, and its leaves a little longer."""
+    cuts = [{"day": day, "at": [100, 143]} for day in (1, 8)]
+    scene = {"width": 200, "height": 150, "root": [100, 150], "days": 12, "prunings": cuts}
+    on_the_day, next_day, last = (export(scene, "--layer", "vine", "--day", day) for day in (8, 9, 22))
+    assert stem_paths(on_the_day) and all(path.get("stroke-opacity") == "1" for path in stem_paths(on_the_day))
+    assert {shape.tag for shape in shapes(next_day, 1)} == {"use"} and not list(shapes(last, 1))
+    assert not stem_paths(export(scene, "--day", 9))
+
+
 def check(scene):
     try:
         picture = Picture(scene)
         check_layers(picture)
         check_once(scene)
         check_once(scene, "--layer", "vine")
+        check_stills(scene, eventful_days(scene))
+        for layer in ("vine", "behind", "front"):
+            check_stills(scene, [scene["days"] // 2], "--layer", layer)
     except Exception:
         print("In this scene:", json.dumps(scene))
         raise
@@ -65,3 +115,4 @@ def check(scene):
 
 for scene in [DUNGEON, WELL, TOWER, *map(generated_room, range(20))]:
     check(scene)
+check_cut_to_the_ground()

@@ -12,6 +12,13 @@ TICKS_PER_DAY = 6
 REST_TICKS = 60
 DRYING_COLOR = "#9c9440"
 
+# What may be animated in each kind of shape.
+CHANGING = {
+    "stem": ["d", "stroke", "stroke-width", "stroke-opacity"],
+    "use": ["translate", "scale", "fill"],
+    "circle": ["r", "stroke-width"],
+}
+
 
 def numbers(value):
     return [float(word) for word in re.findall(r"-?[0-9.]+", value)]
@@ -34,7 +41,8 @@ class Attribute:
                 self.values = [parse(value) for value in animation.get("values").split(";")]
                 assert all(abs(time - round(time)) < 0.051 for time in times), "keys fall on ticks"
         assert len({len(value) for value in self.values}) == 1
-        assert self.values[-1] == parse(element.get(name)), "a still viewer sees the last day"
+        if name != "r":  # A cut's ring ends with no width, so its last radius doesn't show.
+            assert self.values[-1] == parse(element.get(name)), "a still viewer sees the last day"
 
     def at(self, tick):
         i = min(bisect.bisect_right(self.ticks, tick), len(self.ticks) - 1)
@@ -101,6 +109,34 @@ class Cut:
     def __init__(self, circle, end):
         self.place = (int(circle.get("cx")) / 10, int(circle.get("cy")) / 10)
         self.tick = round(float(circle[0].get("keyTimes").split(";")[1]) * end) + 2
+
+
+class Shape:
+    """Anything that's painted, with the attributes of the groups around it and then its own."""
+
+    def __init__(self, lineage, end):
+        self.tag = lineage[-1].tag.removeprefix(SVG)
+        self.is_stem = bool(stem_paths(lineage[-1]))
+        self.fixed, self.changing = [], {}
+        for element in lineage:
+            for name, value in element.items():
+                kind = value.partition("(")[0] if name == "transform" else name
+                if kind in CHANGING.get("stem" if self.is_stem else self.tag, []):
+                    self.changing[kind] = Attribute(element, name, end, channels if value[0] == "#" else numbers)
+                else:
+                    self.fixed.append((name, value))
+
+    def at(self, tick):
+        return {kind: attribute.at(tick) for kind, attribute in self.changing.items()}
+
+
+def shapes(parent, end, groups=()):
+    """All that's painted in `parent`, from the bottom up."""
+    for element in parent:
+        if element.tag == SVG + "g":
+            yield from shapes(element, end, (*groups, element))
+        elif element.tag.removeprefix(SVG) not in ("title", "defs", "animate", "animateTransform"):
+            yield Shape((*groups, element), end)
 
 
 def draw(scene, *options):
