@@ -1,4 +1,4 @@
-// vine SCENE [--out FILE] [--speed DAYS] [--layer NAME] [--once | --day D]
+// vine SCENE [--out FILE] [--speed DAYS] [--layer NAME] [--once | --day D | --frames N]
 //
 // Reads a room from a JSON file, grows a vine in it, and writes the time-lapse as an animated SVG,
 // or stills of it.
@@ -6,10 +6,11 @@ import cli
 import io
 import system
 import ./light { Light }
-import ./picture { Layer, Picture }
+import ./picture { Form, Layer, Picture }
 import ./plant { ticks_per_day }
 import ./scene
-import ./timeline { Playback, rest_days }
+import ./sheet { FrameCount }
+import ./timeline { rest_days }
 
 type Speed = F64 where 0.01 <= it <= 1000.0, "must be from 0.01 to 1000"
 type StillDay = Int where it >= 1, "must be at least 1"
@@ -22,23 +23,37 @@ data Options {
   layer: Layer?,          // draw only the plant, or one side of it
   once: Bool,             // play the time-lapse once, and hold the grown vine
   day: StillDay?,         // draw a still of the end of this day
-} where not (once and day is not none), "--once and --day can't be given together"
+  frames: FrameCount?,    // draw a sprite sheet of this many stills, from 1 to 100
+}
 
 Options is cli.Cli {
   scene as "SCENE",
   out as "-o --out FILE",
   speed as "--speed DAYS",
   layer as "--layer",
-  day as "--day D"
+  day as "--day D",
+  frames as "--frames N"
 }
 
 // The ways that a run can fail. Each one holds the message for the user.
 type Failure = bad_scene(Text) | bad_option(Text) | read_failed(Text) | write_failed(Text)
 
-fn Options.playback(self, days: scene.Day) -> Playback {
+fn Options.check_one_form(self) {
+  claim fails == ([@once, @day is not none, @frames is not none].count(is_given => is_given) > 1)
+
+  var given = List<Str>()
+  if @once { given.push("--once") }
+  if @day is not none { given.push("--day") }
+  if @frames is not none { given.push("--frames") }
+  if given.size > 1 {
+    fail Failure.bad_option("{given.join(" and ")} can't be given together")
+  }
+}
+
+fn Options.form(self, days: scene.Day) -> Form {
   // Every day up to the end of the rest has its still, and no later one does.
   claim fails == (@day is some(day) and day > days + 10)
-  claim if succeeds and @day is some(day) { result is :still(tick) and tick == 6 * day }
+  claim if succeeds and @day is some(day) { result is :single(:still(tick)) and tick == 6 * day }
 
   if @day is some(day) {
     last_day = days + rest_days
@@ -46,10 +61,11 @@ fn Options.playback(self, days: scene.Day) -> Playback {
       fail Failure.bad_option("--day: must be from 1 to {last_day} for this scene")
     }
 
-    return :still(day * ticks_per_day)
+    return :single(:still(day * ticks_per_day))
   }
 
-  if @once { :once(@speed) } else { :looping(@speed) }
+  if @frames is some(frames) { return :sheet(frames) }
+  :single(if @once { :once(@speed) } else { :looping(@speed) })
 }
 
 // This goes by what the file holds, since a scene that comes through a pipe has no name to compare.
@@ -66,14 +82,15 @@ fn render(source: [u8], options: Options) -> (Picture, List<plant.Cut>) uses not
   claim before picture.draw(_, _, drawn, _, _) { drawn.tree.size() > 1 }
 
   setting = scene.parse(source) catch e { fail Failure.bad_scene(e.message) }
-  playback = options.playback(setting.days)
+  form = options.form(setting.days)
   light = Light(setting.room, setting.openings)
   vine = plant.grow(setting, light)
   if vine.tree.size() == 1 { fail Failure.bad_scene("root has no room to grow") }
-  (picture.draw(setting, light, vine, options.layer, playback), vine.cuts)
+  (picture.draw(setting, light, vine, options.layer, form), vine.cuts)
 }
 
 fn run(options: Options) {
+  options.check_one_form()
   source = (io.reader_or_stdin(options.scene.path()).read_all()) catch e {
     fail Failure.read_failed("{e}")
   }

@@ -189,14 +189,33 @@ test "--day goes from 1 to the end of the rest" with scenarios {
 
 test "options that don't go together are refused by name" with scenarios {
   with_tool(() => {
-    expect_bad_options("--once --day 3", "--once and --day can't be given together (see --help)")
+    expect_bad_options("--once --day 3", "--once and --day can't be given together")
+    expect_bad_options("--frames 4 --once", "--once and --frames can't be given together")
+    expect_bad_options("--day 5 --frames 4", "--day and --frames can't be given together")
+    expect_bad_options(
+      "--once --day 99 --frames 4",
+      "--once and --day and --frames can't be given together",
+    )
   })
 }
 
-test "a still has no animation, whatever the speed" with scenarios {
+test "a still or a sheet has no animation, whatever the speed" with scenarios {
   with_tool(() => {
-    still = run_command("cell.json --day 3")
+    form = each("--day 3", "--frames 3")
+    still = run_command("cell.json {form}")
     expect still.exit_code == 0 and not still.stdout.contains("<animate")
-    expect run_command("cell.json --day 3 --speed 1000") == still
+    expect run_command("cell.json {form} --speed 1000") == still
+  })
+}
+
+test "--frames goes from 1 to 100" with scenarios {
+  with_tool(() => {
+    expect run_command("cell.json --frames 1").stdout.contains("width='252' height='202'")
+    expect run_command("cell.json --frames 100").stdout.contains("width='2520' height='2020'")
+    for frames in [-1, 0, 101] {
+      expect_bad_options("--frames {frames}", "--frames: must be from 1 to 100 (see --help)")
+    }
+
+    expect_bad_options("--frames 2.5", "--frames has to be an integer (see --help)")
   })
 }

@@ -7,11 +7,14 @@ import ./light { Light }
 import ./room { Rect, units_per_pixel }
 import ./plant { Plant }
 import ./scene { Scene }
+import ./sheet { FrameCount, Sheet }
 import ./stem_art
-import ./timeline { Playback, Timeline }
+import ./timeline { Playback, Timeline, end_of_rest }
 
 // The plant without its room: all of it, or what's on one side of the poles.
 pub type Layer = vine | behind | front
+
+pub type Form = single(Playback) | sheet(FrameCount)
 
 pub data Picture { svg: Text, has_stem: Bool }
 
@@ -19,17 +22,26 @@ pub data Picture { svg: Text, has_stem: Bool }
 data Scenery { definitions: Text = "", under: Text = "", between: Text = "", over: Text = "" }
 
 // With no layer, this draws the room too.
-pub fn draw(
-  scene: Scene,
-  light: Light,
-  plant: Plant,
-  layer: Layer?,
-  playback: Playback,
-) -> Picture {
-  timeline = Timeline { last_tick: plant.now, playback }
+pub fn draw(scene: Scene, light: Light, plant: Plant, layer: Layer?, form: Form) -> Picture {
+  view = scene.room.bounds.padded(frame_width)
   scenery = if layer is none { draw_room(scene, light) } else { Scenery {} }
-  body = compose(scenery, light, plant, layer, timeline)
-  document(scene.room.bounds.padded(frame_width), scenery.definitions, body)
+  match form {
+    :single(playback) =>
+      document(view, scenery.definitions, compose(scenery, light, plant, layer, playback))
+    :sheet(frames) => {
+      layout = Sheet { frames, cell_width: view.width(), cell_height: view.height() }
+      common = if layer is none { scenery.reusable() } else { scenery }
+      var cells = "", has_stem = false
+      for frame in 1..=frames {
+        tick = layout.moment(frame, end_of_rest(plant.now))
+        still = compose(common, light, plant, layer, :still(tick))
+        cells.add(in_cell(layout.cell(frame), view, still.svg))
+        has_stem = has_stem or still.has_stem
+      }
+
+      document(layout.bounds(), common.definitions, Picture { svg: cells, has_stem })
+    }
+  }
 }
 
 fn draw_room(scene: Scene, light: Light) -> Scenery {
@@ -44,13 +56,27 @@ fn draw_room(scene: Scene, light: Light) -> Scenery {
   }
 }
 
+// The same scenery, moved into the definitions, so that a sheet doesn't repeat it in every cell.
+fn Scenery.reusable(self) -> Scenery {
+  Scenery {
+    definitions: @definitions
+      + "<g id='under'>\n{@under}</g>\n"
+      + "<g id='between'>\n{@between}</g>\n"
+      + "<g id='over'>\n{@over}</g>\n",
+    under: "<use href='#under'/>\n",
+    between: "<use href='#between'/>\n",
+    over: "<use href='#over'/>\n",
+  }
+}
+
 fn compose(
   scenery: Scenery,
   light: Light,
   plant: Plant,
   layer: Layer?,
-  timeline: Timeline,
+  playback: Playback,
 ) -> Picture {
+  timeline = Timeline { last_tick: plant.now, playback }
   stems = stem_art.draw(plant, timeline)
   var svg = scenery.under, has_stem = false
   if layer is not some(:front) {
@@ -78,14 +104,20 @@ fn fading_out(layer: Str, timeline: Timeline) -> Text {
   "<g>{fade}\n{layer}</g>\n"
 }
 
+// Shows `view` in a cell. A leaf can reach beyond the view, and is cut off there as in a still.
+fn in_cell(cell: Rect, view: Rect, body: Str) -> Text {
+  "<svg x='{cell.left}' y='{cell.top}' width='{cell.width()}' height='{cell.height()}'"
+    + " {view_box(view)} overflow='hidden'>\n{body}</svg>\n"
+}
+
+fn view_box(view: Rect) -> Text {
+  "viewBox='{view.left} {view.top} {view.width()} {view.height()}'"
+}
+
 // Makes a whole file, which shows the part of `body` that's in `view`.
 fn document(view: Rect, definitions: Str, body: Picture) -> Picture {
-  width = view.right - view.left
-  height = view.bottom - view.top
-
-  var svg =
-    "<svg xmlns='http://www.w3.org/2000/svg' viewBox='{view.left} {view.top} {width} {height}'"
-  svg.add(" width='{width / units_per_pixel}' height='{height / units_per_pixel}'>\n")
+  var svg = "<svg xmlns='http://www.w3.org/2000/svg' {view_box(view)}"
+  svg.add(" width='{view.width() / units_per_pixel}' height='{view.height() / units_per_pixel}'>\n")
   svg.add("<title>A vine finds the light</title>\n")
   svg.add("<defs>\n{definitions}{leaf_art.definitions}{flower_art.definitions}</defs>\n")
   Picture { svg: svg + body.svg + "</svg>\n", has_stem: body.has_stem }

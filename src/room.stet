@@ -42,6 +42,10 @@ pub fn Rect.around(a: Point, b: Point) -> Rect {
   Rect { left: min(a.x, b.x), top: min(a.y, b.y), right: max(a.x, b.x), bottom: max(a.y, b.y) }
 }
 
+pub fn Rect.width(self) -> Int { @right - @left }
+
+pub fn Rect.height(self) -> Int { @bottom - @top }
+
 pub fn Rect.joined(self, other: Rect) -> Rect {
   Rect {
     left: min(@left, other.left),

@@ -34,7 +34,9 @@ pub fn go_on(edit keys: List<Key>, start: Tick, values: [(Int, Str)]) {
   for (days, value) in values { keys.push((start + days * ticks_per_day, value)) }
 }
 
-pub fn Timeline.end(self) -> Tick { @last_tick + rest_days * ticks_per_day }
+pub fn end_of_rest(last_tick: Tick) -> Tick { last_tick + rest_days * ticks_per_day }
+
+pub fn Timeline.end(self) -> Tick { end_of_rest(@last_tick) }
 
 pub fn Timeline.animate(self, attribute: Str, keys: [Key]) -> Text {
   @element("animate attributeName='{attribute}'", keys)

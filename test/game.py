@@ -2,6 +2,7 @@
 # Checks that what's exported for a game shows the very vine of the full time-lapse, whose own rules
 # are checked by picture.py.
 import json
+import math
 import xml.etree.ElementTree as xml
 
 from replay import SVG, TICKS_PER_DAY, Picture, draw, shapes, stem_paths
@@ -84,6 +85,29 @@ def check_stills(scene, days, *options):
         check_moment(still, lapse, day * TICKS_PER_DAY)
 
 
+def check_sheet(scene, frames, *options):
+    """Each cell is a window onto the still of its moment, and hides whatever reaches beyond it."""
+    whole, sheet = export(scene, *options), export(scene, "--frames", frames, *options)
+    (width, height), columns = size(whole), math.ceil(math.sqrt(frames))
+    across, down = size(sheet)
+    assert (across, down) == (columns * width, math.ceil(frames / columns) * height)
+    assert sheet.get("viewBox") == f"0 0 {10 * across} {10 * down}" and len(drawn(sheet)) == frames
+
+    definitions = {"#" + element.get("id"): element for element in sheet.find(SVG + "defs")}
+    assert len(definitions) == len(sheet.findall(".//*[@id]")), "an id is used twice"
+    assert set(texts(whole.find(SVG + "defs"))) <= set(texts(definitions.values()))
+
+    end = (scene["days"] + 10) * TICKS_PER_DAY
+    lapse = list(shapes(whole, end))
+    for index, cell in enumerate(drawn(sheet)):
+        row, column = divmod(index, columns)
+        place = [int(cell.get(name)) / 10 for name in ("x", "y", "width", "height")]
+        assert place == [column * width, row * height, width, height]
+        assert (cell.tag, cell.get("viewBox"), cell.get("overflow")) == (SVG + "svg", whole.get("viewBox"), "hidden")
+        cell[:] = [part for each in cell for part in definitions.get(each.get("href"), [each])]
+        check_moment(cell, lapse, math.ceil((index + 1) * end / frames))
+
+
 def eventful_days(scene):
     cuts = [pruning["day"] + later for pruning in scene.get("prunings", []) for later in (0, 1)]
     return {1, *cuts, scene["days"], scene["days"] + 9, scene["days"] + 10}
@@ -98,6 +122,9 @@ def check_cut_to_the_ground():
     assert {shape.tag for shape in shapes(next_day, 1)} == {"use"} and not list(shapes(last, 1))
     assert not stem_paths(export(scene, "--day", 9))
 
+    # Only a sheet with no stem in any frame gets the warning.
+    assert not stem_paths(export(scene, "--frames", 2)) and stem_paths(export(scene, "--frames", 3))
+
 
 def check(scene):
     try:
@@ -108,6 +135,8 @@ def check(scene):
         check_stills(scene, eventful_days(scene))
         for layer in ("vine", "behind", "front"):
             check_stills(scene, [scene["days"] // 2], "--layer", layer)
+            check_sheet(scene, 2, "--layer", layer)
+        check_sheet(scene, 1 + scene["days"] % 23)
     except Exception:
         print("In this scene:", json.dumps(scene))
         raise
@@ -116,3 +145,7 @@ def check(scene):
 for scene in [DUNGEON, WELL, TOWER, *map(generated_room, range(20))]:
     check(scene)
 check_cut_to_the_ground()
+
+# The first has every tick, and some twice. The second has the end, where falling leaves are hurried away.
+check_sheet({**DUNGEON, "days": 6, "prunings": [{"day": 4}]}, 100)
+check_sheet(TOWER, 100, "--layer", "vine")
