@@ -26,20 +26,23 @@ pub fn draw(scene: Scene, light: Light, plant: Plant, layer: Layer?, form: Form)
   view = scene.room.bounds.padded(frame_width)
   scenery = if layer is none { draw_room(scene, light) } else { Scenery {} }
   match form {
-    :single(playback) =>
-      document(view, scenery.definitions, compose(scenery, light, plant, layer, playback))
+    :single(playback) => {
+      var picture = Picture.start(view, scenery)
+      picture.paint(scenery, light, plant, layer, playback)
+      picture.finish()
+    }
     :sheet(frames) => {
       layout = Sheet { frames, cell_width: view.width(), cell_height: view.height() }
       common = if layer is none { scenery.reusable() } else { scenery }
-      var cells = "", has_stem = false
+      var picture = Picture.start(layout.bounds(), common)
       for frame in 1..=frames {
         tick = layout.moment(frame, end_of_rest(plant.now))
-        still = compose(common, light, plant, layer, :still(tick))
-        cells.add(in_cell(layout.cell(frame), view, still.svg))
-        has_stem = has_stem or still.has_stem
+        picture.svg.add("<svg {cell_attributes(layout.cell(frame), view)}>\n")
+        picture.paint(common, light, plant, layer, :still(tick))
+        picture.svg.add("</svg>\n")
       }
 
-      document(layout.bounds(), common.definitions, Picture { svg: cells, has_stem })
+      picture.finish()
     }
   }
 }
@@ -69,32 +72,45 @@ fn Scenery.reusable(self) -> Scenery {
   }
 }
 
-fn compose(
+fn Picture.start(view: Rect, scenery: Scenery) -> Picture {
+  var svg = "<svg xmlns='http://www.w3.org/2000/svg' {view_box(view)}"
+  svg.add(" width='{view.width() / units_per_pixel}' height='{view.height() / units_per_pixel}'>\n")
+  svg.add("<title>A vine finds the light</title>\n")
+  svg.add("<defs>\n{scenery.definitions}{leaf_art.definitions}{flower_art.definitions}</defs>\n")
+  Picture { svg, has_stem: false }
+}
+
+fn Picture.paint(
+  edit self,
   scenery: Scenery,
   light: Light,
   plant: Plant,
   layer: Layer?,
   playback: Playback,
-) -> Picture {
+) {
   timeline = Timeline { last_tick: plant.now, playback }
   stems = stem_art.draw(plant, timeline)
-  var svg = scenery.under, has_stem = false
+  @svg.add(scenery.under)
   if layer is not some(:front) {
-    svg.add(fading_out(stem_art.group(stems.behind), timeline))
-    has_stem = not stems.behind.is_empty()
+    @svg.add(fading_out(stem_art.group(stems.behind), timeline))
+    if not stems.behind.is_empty() { @has_stem = true }
   }
 
-  svg.add(scenery.between)
+  @svg.add(scenery.between)
   if layer is not some(:behind) {
     leaves = leaf_art.draw(plant, light, timeline)
     flowers = flower_art.draw(plant, light, timeline)
-    svg.add(fading_out(leaves + stem_art.group(stems.in_front) + flowers, timeline))
-    has_stem = has_stem or not stems.in_front.is_empty()
+    @svg.add(fading_out(leaves + stem_art.group(stems.in_front) + flowers, timeline))
+    if not stems.in_front.is_empty() { @has_stem = true }
   }
 
-  svg.add(scenery.over)
-  if layer is none { svg.add(stem_art.cut_marks(plant, timeline)) }
-  Picture { svg, has_stem }
+  @svg.add(scenery.over)
+  if layer is none { @svg.add(stem_art.cut_marks(plant, timeline)) }
+}
+
+fn Picture.finish(take self) -> Picture {
+  @svg.add("</svg>\n")
+  self
 }
 
 // The vine fades at the very end of the loop, so that it doesn't snap back to a seed.
@@ -104,21 +120,12 @@ fn fading_out(layer: Str, timeline: Timeline) -> Text {
   "<g>{fade}\n{layer}</g>\n"
 }
 
-// Shows `view` in a cell. A leaf can reach beyond the view, and is cut off there as in a still.
-fn in_cell(cell: Rect, view: Rect, body: Str) -> Text {
-  "<svg x='{cell.left}' y='{cell.top}' width='{cell.width()}' height='{cell.height()}'"
-    + " {view_box(view)} overflow='hidden'>\n{body}</svg>\n"
+// A cell shows just `view`. A leaf can reach beyond that, and is cut off there as in a still.
+fn cell_attributes(cell: Rect, view: Rect) -> Text {
+  "x='{cell.left}' y='{cell.top}' width='{cell.width()}' height='{cell.height()}'"
+    + " {view_box(view)} overflow='hidden'"
 }
 
 fn view_box(view: Rect) -> Text {
   "viewBox='{view.left} {view.top} {view.width()} {view.height()}'"
-}
-
-// Makes a whole file, which shows the part of `body` that's in `view`.
-fn document(view: Rect, definitions: Str, body: Picture) -> Picture {
-  var svg = "<svg xmlns='http://www.w3.org/2000/svg' {view_box(view)}"
-  svg.add(" width='{view.width() / units_per_pixel}' height='{view.height() / units_per_pixel}'>\n")
-  svg.add("<title>A vine finds the light</title>\n")
-  svg.add("<defs>\n{definitions}{leaf_art.definitions}{flower_art.definitions}</defs>\n")
-  Picture { svg: svg + body.svg + "</svg>\n", has_stem: body.has_stem }
 }

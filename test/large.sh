@@ -1,5 +1,6 @@
 #!/bin/sh
-# Runs the largest room, and the longest time, through the built program.
+# Runs the largest room, and the longest time, through the built program, as a time-lapse and as the
+# largest sheet.
 set -eu
 
 cat > wide.json <<'JSON'
@@ -15,4 +16,5 @@ JSON
 for scene in wide long; do
   "$PROGRAM" $scene.json --out $scene.svg
   [ "$(tail -n 1 $scene.svg)" = '</svg>' ]
+  [ "$("$PROGRAM" $scene.json --frames 100 | grep -c '^</svg>$')" = 101 ]
 done
