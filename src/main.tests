@@ -219,3 +219,26 @@ test "--frames goes from 1 to 100" with scenarios {
     expect_bad_options("--frames 2.5", "--frames has to be an integer (see --help)")
   })
 }
+
+test "a scene in which nothing grows is refused in every form" with scenarios {
+  tight = `{"width": 12, "height": 12, "root": [6, 12], "days": 20}`
+  with_tool(() => {
+    for options in ["--layer vine --frames 4", "--layer behind", "--once", "--day 30"] {
+      expect run_command("- {options}", input: tight) == no_room
+    }
+
+    expect run_command("- --day 31", input: tight).exit_code == 2
+  })
+}
+
+const well: [u8] = embed "../scenes/well.json"
+
+test "the well's last still is of day 90" with scenarios {
+  with_tool(() => {
+    write_file("well.json", well)
+    expect run_command("well.json --day 91") == CommandResult {
+      exit_code: 2,
+      stderr: "vine: --day: must be from 1 to 90 for this scene\n",
+    }
+  })
+}

@@ -4,6 +4,7 @@
 import json
 import math
 import xml.etree.ElementTree as xml
+from itertools import accumulate
 
 from replay import SVG, TICKS_PER_DAY, Picture, draw, shapes, stem_paths
 from rooms import TOWER, generated_room, sample
@@ -126,6 +127,40 @@ def check_cut_to_the_ground():
     assert not stem_paths(export(scene, "--frames", 2)) and stem_paths(export(scene, "--frames", 3))
 
 
+def check_on_the_vine(still):
+    """Without the time-lapse to go by: all stems but the first, and all leaves and flowers, are on a stem."""
+    starts, ends, ornaments = set(), set(), set()
+    for shape in shapes(still, 1):
+        if shape.is_stem:
+            outline = shape.at(0)["d"]
+            start, *rest = zip(accumulate(outline[::2]), accumulate(outline[1::2]))
+            starts.add(start)
+            ends.update(rest)
+        elif shape.tag == "use":
+            ornaments.add(tuple(shape.at(0)["translate"][:2]))
+    assert len(starts - ends) <= 1, "a stem is loose"
+    assert ornaments <= ends, "a leaf or a flower is in the air"
+
+
+def check_samples():
+    still = export(DUNGEON, "--layer", "vine", "--day", 50)
+    assert size(still) == (952, 672) and stem_paths(still)
+    assert all(shape.is_stem or shape.tag == "use" for shape in shapes(still, 1))
+
+    sheet = export(DUNGEON, "--layer", "front", "--frames", 10)
+    stills = [export(DUNGEON, "--layer", "front", "--day", day) for day in range(10, 101, 10)]
+    assert size(sheet) == (3808, 2016)
+    assert [texts(cell) for cell in drawn(sheet)] == [texts(drawn(still)) for still in stills]
+
+    # The dungeon's vine is cut on day 34.
+    before, after = (export(DUNGEON, "--day", day) for day in (34, 35))
+    assert len(stem_paths(after)) < len(stem_paths(before))
+    assert len(after.findall(f".//{SVG}use")) >= len(before.findall(f".//{SVG}use")), "its leaves are still falling"
+
+    nothing = export(WELL, "--layer", "behind", "--day", 90)
+    assert size(nothing) == (752, 672) and not list(shapes(nothing, 1))
+
+
 def check(scene):
     try:
         picture = Picture(scene)
@@ -133,6 +168,7 @@ def check(scene):
         check_once(scene)
         check_once(scene, "--layer", "vine")
         check_stills(scene, eventful_days(scene))
+        check_on_the_vine(export(scene, "--day", scene["days"] + 10))
         for layer in ("vine", "behind", "front"):
             check_stills(scene, [scene["days"] // 2], "--layer", layer)
             check_sheet(scene, 2, "--layer", layer)
