@@ -184,6 +184,16 @@ pub fn Stems.pose_at(self, id: Id, tick: Tick) -> Pose {
   (track.last_where(frame => frame.tick <= tick) else track[0]).pose
 }
 
+// A still is drawn from the poses at one tick. Whichever that is, they're joined and clear of
+// walls.
+pub proof fn any_still_is_sound(stems: Stems, id: Id, tick: Tick) {
+  require seed < id < stems.tracks.size, stems.born(id) <= tick
+
+  spec pose = stems.pose_at(id, tick)
+  claim is_safe(stems.room, pose, pose)
+  claim pose.from == stems.pose_at(stems.parents[id], tick).to
+}
+
 fn Stems.last_moved(self, id: Id) -> Tick { @tracks[id][@tracks[id].size - 1].tick }
 
 pub fn Stems.born(self, id: Id) -> Tick { @tracks[id][1].tick }
