@@ -1,13 +1,17 @@
 # Notes
 
 ## Open questions about the spec
-None.
+- Should a thick stem be allowed to lie over a wall, as a leaf may? The ticket for `--thickness` asks
+  for every stem to be P percent as wide, but a stem can grow 5 pixels from a wall, so one that's
+  over 10 pixels wide could reach into it, or right through a thin one. Rule 3 was kept: just those
+  stems are drawn narrower than P asks, as the trunk is where it leaves a floor.
 
 ## Rules that must always hold
 1. Growth never spends more whole units of energy than the plant has stored.
 2. Better-lit buds are served first: a bud gets nothing while a better-lit one goes short. That's
    among the growing tips and the buds that stir, with light counted in thousandths of daylight.
-3. Stems never pass through walls or leave the room, even while they swing and droop.
+3. Stems never pass through walls or leave the room, even while they swing and droop. That goes for
+   their whole width, at any `--thickness`.
 4. Pruning removes everything beyond the cut, and nothing else.
 5. Pruning wakes the nearest sleeping bud below the cut, and no other.
 6. The vine stays in one piece: nothing lives on beyond a dead stem, and no stem comes loose.
@@ -22,6 +26,8 @@ None.
     to a tenth of a pixel, joined and clear of walls.
 12. Every stem is in exactly one of the layers `behind` and `front`.
 13. Nothing in a sheet spills into another cell.
+14. Thickness never changes where or when anything grows, withers or is cut.
+15. Without `--thickness`, or with 100, every picture is byte for byte what it was before that option.
 
 ## Other rules that a user would notice
 - The seed holds 1,200 units, and a 5-pixel segment costs 10, with its leaf and later thickening.
@@ -58,6 +64,10 @@ None.
   any light. Withered stems and their leaves turn brown. The leaves drop, and the stems later
   crumble. A fork is still a fork after one of its arms has died.
 - Widths are worked out 24 times in a run, so the more days it has, the later a young stem thickens.
+- Where `--thickness` would take a stem into a wall or out of the room, the stem thickens as asked
+  until it just touches, to the nearest sixth of a day, and no further. That goes for the few
+  segments that are drawn as one stroke, so a stem can be wider beyond a tight place than in it.
+- A stem never gets thinner, so one that will swing or droop nearer to a wall leaves room for that.
 - A leaf that's cut off falls at once, and from then on neither gathers energy nor casts shade.
 - A root on a floor or against a wall is moved up to 5 pixels clear of it.
 - Leaves may lie over a wall. Flowers mark good light, and cost nothing.
