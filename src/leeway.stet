@@ -1,7 +1,7 @@
 // How wide a segment of stem can be drawn, round ends and all, before it reaches into a wall or out
 // of the room. All lengths are in tenths of a pixel.
 import ./room { Point, Rect, Room }
-import ./stems { Pose }
+import ./stems { Glide, Pose }
 
 // All of `wanted` if that fits throughout a glide from `before` to `after`, and otherwise the most
 // that does. At rest, the two poses are the same.
@@ -12,6 +12,14 @@ pub fn widest(room: Room, before: Pose, after: Pose, wanted: Int) -> Int {
   var width = min(wanted, 2 * min(across, down))
   for wall in room.walls { width = min(width, widest_beside(wall, before, after)) }
   width
+}
+
+// The room with just the walls that a stem this wide might reach, since there may be thousands.
+pub fn walls_near(room: Room, glides: [Glide], width: Int) -> Room {
+  var box = swept_box(glides[0].before, glides[0].after)
+  for glide in glides { box = box.joined(swept_box(glide.before, glide.after)) }
+  reach = box.padded(width.ceil_div(2))
+  Room { bounds: room.bounds, walls: room.walls.filter(wall => wall.overlaps(reach)) }
 }
 
 fn swept_box(before: Pose, after: Pose) -> Rect {

@@ -41,6 +41,10 @@ pub fn Pose.squared_distance(self, point: Point) -> Int {
 // A segment reaches `pose` at `tick`, in a straight glide from where it was one tick earlier.
 pub data Keyframe { tick: Tick, pose: Pose }
 
+// A segment's move, which is over at the tick `until`. Its final rest counts as one that never
+// ends.
+pub data Glide { until: Tick, before: Pose, after: Pose }
+
 // What grows from a segment's far end.
 type Offshoots = nothing | only(Id) | several
 
@@ -208,6 +212,21 @@ pub fn Stems.moving_ticks(self, ids: [Id]) -> List<Tick> {
   ticks.sort()
   ticks.dedup()
   ticks
+}
+
+// Between them, these cover everywhere that the segments ever are.
+pub fn Stems.glides(self, ids: [Id]) -> List<Glide> {
+  var glides = List<Glide>()
+  for id in ids {
+    track = @tracks[id]
+    for k in 1..track.size {
+      glides.push(Glide { until: track[k].tick, before: track[k - 1].pose, after: track[k].pose })
+    }
+
+    glides.push(Glide { until: Int.max_value(), before: @pose(id), after: @pose(id) })
+  }
+
+  glides
 }
 
 // Grows the next segment from the end of `parent` to `to`. Returns false if a wall is in the way.
