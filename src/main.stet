@@ -1,4 +1,5 @@
-// vine SCENE [--out FILE] [--speed DAYS] [--layer NAME] [--once | --day D | --frames N]
+// vine SCENE [--out FILE] [--speed DAYS] [--layer NAME] [--thickness P]
+//   [--once | --day D | --frames N]
 //
 // Reads a room from a JSON file, grows a vine in it, and writes the time-lapse as an animated SVG,
 // or stills of it.
@@ -11,9 +12,25 @@ import ./plant { ticks_per_day }
 import ./scene
 import ./sheet { FrameCount }
 import ./timeline { rest_days }
+import ./widths { Thickness }
 
 type Speed = F64 where 0.01 <= it <= 1000.0, "must be from 0.01 to 1000"
 type StillDay = Int where it >= 1, "must be at least 1"
+
+// It's read from text, so that even a number that's too large for an Int is told the range.
+data ThicknessOption { percent: Thickness }
+
+ThicknessOption is Shown {
+  fn text(self) -> Text { "{@percent}" }
+}
+
+ThicknessOption is FromText {
+  misfit = "must be a whole number from 25 to 400"
+
+  fn read(text: Str) -> ThicknessOption? {
+    ThicknessOption { percent: try Thickness.of(try text.to_int()) }
+  }
+}
 
 // Grows a climbing plant through a room, and draws it as an animated SVG.
 data Options {
@@ -24,6 +41,9 @@ data Options {
   once: Bool,             // play the time-lapse once, and hold the grown vine
   day: StillDay?,         // draw a still of the end of this day
   frames: FrameCount?,    // draw a sprite sheet of this many stills, from 1 to 100
+
+  // draw stems this percent as wide, from 25 to 400, where walls leave room
+  thickness: ThicknessOption = ThicknessOption { percent: 100 },
 }
 
 Options is cli.Cli {
@@ -32,7 +52,8 @@ Options is cli.Cli {
   speed as "--speed DAYS",
   layer as "--layer",
   day as "--day D",
-  frames as "--frames N"
+  frames as "--frames N",
+  thickness as "--thickness P"
 }
 
 // The ways that a run can fail. Each one holds the message for the user.
@@ -79,14 +100,14 @@ fn render(source: [u8], options: Options) -> (Picture, List<plant.Cut>) uses not
   // No picture is made unless a stem has grown. The tree's first segment is the seed, which isn't
   // drawn.
   claim if succeeds { picture.draw returned _ }
-  claim before picture.draw(_, _, drawn, _, _) { drawn.tree.size() > 1 }
+  claim before picture.draw(_, _, drawn, _, _, _) { drawn.tree.size() > 1 }
 
   setting = scene.parse(source) catch e { fail Failure.bad_scene(e.message) }
   form = options.form(setting.days)
   light = Light(setting.room, setting.openings)
   vine = plant.grow(setting, light)
   if vine.tree.size() == 1 { fail Failure.bad_scene("root has no room to grow") }
-  (picture.draw(setting, light, vine, options.layer, form), vine.cuts)
+  (picture.draw(setting, light, vine, options.layer, form, options.thickness.percent), vine.cuts)
 }
 
 fn run(options: Options) {

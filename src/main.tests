@@ -242,3 +242,28 @@ test "the well's last still is of day 90" with scenarios {
     }
   })
 }
+
+test "--thickness is a whole number from 25 to 400" with scenarios {
+  with_tool(() => {
+    for percent in [25, 400] {
+      expect run_command("cell.json --thickness {percent} -o cell.svg") == CommandResult {}
+    }
+
+    refusal = "--thickness must be a whole number from 25 to 400 (see --help)"
+    for value in ["24", "401", "401 --day 5", "0", "-100", "9".repeat(30), "1.5", "50%", "stout"] {
+      expect_bad_options("--thickness {value}", refusal)
+    }
+
+    expect run_command("--help").stdout.contains("--thickness P")
+  })
+}
+
+test "--thickness changes the picture in every form, unless it's 100" with scenarios {
+  with_tool(() => {
+    for form in ["", " --once", " --day 3", " --frames 3", " --layer vine"] {
+      usual = run_command("cell.json{form}")
+      expect run_command("cell.json{form} --thickness 100") == usual
+      expect run_command("cell.json{form} --thickness 50").stdout != usual.stdout
+    }
+  })
+}

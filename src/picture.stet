@@ -10,6 +10,7 @@ import ./scene { Scene }
 import ./sheet { FrameCount, Sheet }
 import ./stem_art
 import ./timeline { Playback, Timeline, end_of_rest }
+import ./widths { Thickness }
 
 // The plant without its room: all of it, or what's on one side of the poles.
 pub type Layer = vine | behind | front
@@ -22,13 +23,20 @@ pub data Picture { svg: Text, has_stem: Bool }
 data Scenery { definitions: Text = "", under: Text = "", between: Text = "", over: Text = "" }
 
 // With no layer, this draws the room too.
-pub fn draw(scene: Scene, light: Light, plant: Plant, layer: Layer?, form: Form) -> Picture {
+pub fn draw(
+  scene: Scene,
+  light: Light,
+  plant: Plant,
+  layer: Layer?,
+  form: Form,
+  thickness: Thickness,
+) -> Picture {
   view = scene.room.bounds.padded(frame_width)
   scenery = if layer is none { draw_room(scene, light) } else { Scenery {} }
   match form {
     :single(playback) => {
       var picture = Picture.start(view, scenery)
-      picture.paint(scenery, light, plant, layer, playback)
+      picture.paint(scenery, light, plant, layer, playback, thickness)
       picture.finish()
     }
     :sheet(frames) => {
@@ -38,7 +46,7 @@ pub fn draw(scene: Scene, light: Light, plant: Plant, layer: Layer?, form: Form)
       for frame in 1..=frames {
         tick = layout.moment(frame, end_of_rest(plant.now))
         picture.svg.add("<svg {cell_attributes(layout.cell(frame), view)}>\n")
-        picture.paint(common, light, plant, layer, :still(tick))
+        picture.paint(common, light, plant, layer, :still(tick), thickness)
         picture.svg.add("</svg>\n")
       }
 
@@ -87,9 +95,10 @@ fn Picture.paint(
   plant: Plant,
   layer: Layer?,
   playback: Playback,
+  thickness: Thickness,
 ) {
   timeline = Timeline { last_tick: plant.now, playback }
-  stems = stem_art.draw(plant, timeline)
+  stems = stem_art.draw(plant, thickness, timeline)
   @svg.add(scenery.under)
   if layer is not some(:front) {
     @svg.add(fading_out(stem_art.group(stems.behind), timeline))

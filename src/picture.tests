@@ -53,7 +53,8 @@ test "in any room, the vine stays in one piece, and the same scene gives the sam
   expect vine.stems.room == setting.room and vine.cuts.size == setting.prunings.size
   expect_one_piece(vine)
   expect_clean_cuts(vine)
-  svg = draw(setting, light, vine, none, :single(:looping(3))).svg
+  svg = draw(setting, light, vine, none, :single(:looping(3)), 100).svg
   expect svg.count("<use href='#leaf'") == vine.leaves.size
-  expect svg == draw(setting, light, plant.grow(setting, light), none, :single(:looping(3))).svg
+  expect svg
+    == draw(setting, light, plant.grow(setting, light), none, :single(:looping(3)), 100).svg
 }

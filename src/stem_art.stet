@@ -3,6 +3,7 @@ import ./plant { Plant, ticks_per_day }
 import ./room { clearance }
 import ./timeline { Key, Timeline, go_on, stages }
 import ./tree { Id, Tick }
+import ./widths { Stage, Thickness }
 
 // A stem's color at each age, in days.
 const colors_by_age = [
@@ -18,19 +19,19 @@ const drying_colors = [(2, "#9c9440"), (6, "#70563a")]
 const days_to_crumble = 16
 
 // A few segments in a row that look alike, and so are drawn as one path.
-data Piece { ids: List<Id>, widths: List<Key> = [] }
+data Piece { ids: List<Id>, natural_widths: List<Stage> = [] }
 
 // The paths on each side of the poles. Each side has to go in a `group`.
 pub data Layers { behind: Text, in_front: Text }
 
-pub fn draw(plant: Plant, timeline: Timeline) -> Layers {
+pub fn draw(plant: Plant, thickness: Thickness, timeline: Timeline) -> Layers {
   var pieces = split_into_pieces(plant)
   thicken(edit pieces, plant)
 
   var behind = "", in_front = ""
   for piece in pieces {
     edit layer = if plant.behind_poles.has(piece.ids[0]) { behind } else { in_front }
-    layer.add(draw_piece(piece, plant, timeline))
+    layer.add(draw_piece(piece, plant, thickness, timeline))
   }
 
   Layers { behind, in_front }
@@ -65,19 +66,23 @@ fn split_into_pieces(plant: Plant) -> List<Piece> {
   pieces
 }
 
-// A stem's width in the picture, by how many segments it has ever carried. It's capped so that it
-// fits in the space that's kept clear of walls.
+// A stem's natural width, by how many segments it has ever carried. It's capped so that it fits in
+// the space that's kept clear of walls.
 fn width(carried: Int) -> Int {
   claim 0 < result <= 2 * clearance and result <= 100
 
   (8.0 + 7.5 * F64(carried).pow(0.36)).to_int_clamped(1, 2 * clearance)
 }
 
-// Gives each piece its widths over time. A piece has no width until its first segment grows.
+// Gives each piece its natural widths over time. A piece has no width until its first segment
+// grows.
 fn thicken(edit pieces: [Piece], plant: Plant) {
   for edit piece in pieces {
     born = plant.stems.born(piece.ids[0])
-    piece.widths = [(born - 1, "0"), (born, "{width(1)}")]
+    piece.natural_widths = [
+      Stage { tick: born - 1, width: 0 },
+      Stage { tick: born, width: width(1) },
+    ]
   }
 
   samples = 24
@@ -91,18 +96,20 @@ fn thicken(edit pieces: [Piece], plant: Plant) {
     }
 
     for edit piece in pieces {
-      if tick > piece.widths[piece.widths.size - 1].0 {
-        piece.widths.push((tick, "{width(carried[piece.ids[0]])}"))
+      if tick > piece.natural_widths[piece.natural_widths.size - 1].tick {
+        piece.natural_widths.push(Stage { tick, width: width(carried[piece.ids[0]]) })
       }
     }
   }
 }
 
-fn draw_piece(piece: Piece, plant: Plant, timeline: Timeline) -> Text {
+fn draw_piece(piece: Piece, plant: Plant, thickness: Thickness, timeline: Timeline) -> Text {
   first = piece.ids[0]
   opacities = fading(first, plant)
-  (thickness, opacity) = (timeline.value(piece.widths), timeline.value(opacities))
-  if timeline.omits(thickness) or timeline.omits(opacity) { return "" }
+  fitted = widths.fit(piece.natural_widths, thickness, piece.ids, plant.stems)
+  stroke_widths: List<Key> = fitted.map(stage => (stage.tick, "{stage.width}"))
+  (stroke_width, opacity) = (timeline.value(stroke_widths), timeline.value(opacities))
+  if timeline.omits(stroke_width) or timeline.omits(opacity) { return "" }
 
   outlines = outline_keys(piece.ids, plant, timeline)
   var colors =
@@ -110,11 +117,11 @@ fn draw_piece(piece: Piece, plant: Plant, timeline: Timeline) -> Text {
   if plant.tree.withered_at[first] is some(withered) { go_on(edit colors, withered, drying_colors) }
 
   "<path d='{timeline.value(outlines)}' stroke='{timeline.value(colors)}'"
-    + " stroke-width='{thickness}' stroke-opacity='{opacity}'>"
+    + " stroke-width='{stroke_width}' stroke-opacity='{opacity}'>"
     + timeline.animate("stroke-opacity", opacities)
     + timeline.animate("d", outlines)
     + timeline.animate("stroke", colors)
-    + timeline.animate("stroke-width", piece.widths)
+    + timeline.animate("stroke-width", stroke_widths)
     + "</path>\n"
 }
 

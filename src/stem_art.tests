@@ -29,7 +29,7 @@ test "every segment is drawn once, in a path whose segments all share its fate" 
 
 test "the segments on the far side of a pole are drawn behind it, and no others" {
   vine = old_vine()
-  layers = draw(vine, Timeline { last_tick: vine.now, playback: :looping(3) })
+  layers = draw(vine, 100, Timeline { last_tick: vine.now, playback: :looping(3) })
   for piece in split_into_pieces(vine) {
     layer = if vine.behind_poles.has(piece.ids[0]) { layers.behind } else { layers.in_front }
     expect layer.contains("<path d='{outline(piece.ids, vine, vine.now)}'")
