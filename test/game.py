@@ -35,13 +35,13 @@ def is_fading(element):
     return element.find(SVG + "animate[@attributeName='opacity']") is not None
 
 
-def check_layers(picture):
+def check_layers(picture, *options):
     """The layers are the two groups that the whole picture has around its poles, and nothing else."""
     behind, front = filter(is_fading, picture.svg)
     assert not behind.findall(f".//{SVG}use"), "a leaf or a flower is behind"
     assert len(stem_paths(behind)) + len(stem_paths(front)) == len(picture.stems)
     for layer, groups in [("behind", [behind]), ("front", [front]), ("vine", [behind, front])]:
-        svg = export(picture.scene, "--layer", layer)
+        svg = export(picture.scene, "--layer", layer, *options)
         assert svg.attrib == picture.svg.attrib and texts(drawn(svg)) == texts(groups), layer
 
 
@@ -173,6 +173,11 @@ def check(scene):
             check_stills(scene, [scene["days"] // 2], "--layer", layer)
             check_sheet(scene, 2, "--layer", layer)
         check_sheet(scene, 1 + scene["days"] % 23)
+        thickness = ("--thickness", [25, 170, 400][scene["days"] % 3])
+        check_layers(Picture(scene, *thickness), *thickness)
+        check_once(scene, *thickness)
+        check_stills(scene, eventful_days(scene), *thickness)
+        check_sheet(scene, 7, *thickness)
     except Exception:
         print("In this scene:", json.dumps(scene))
         raise
@@ -185,3 +190,7 @@ check_cut_to_the_ground()
 # The first has every tick, and some twice. The second has the end, where falling leaves are hurried away.
 check_sheet({**DUNGEON, "days": 6, "prunings": [{"day": 4}]}, 100)
 check_sheet(TOWER, 100, "--layer", "vine")
+
+# The dungeon's stout vine is held back by its walls, even in a layer that leaves them out.
+check_layers(Picture(DUNGEON, "--thickness", 400), "--thickness", 400)
+check_sheet(DUNGEON, 20, "--thickness", 400, "--layer", "vine")

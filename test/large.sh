@@ -1,6 +1,6 @@
 #!/bin/sh
 # Runs the largest room, and the longest time, through the built program, as a time-lapse and as the
-# largest sheet.
+# largest sheet, and with the thickest stems.
 set -eu
 
 cat > wide.json <<'JSON'
@@ -17,4 +17,5 @@ for scene in wide long; do
   "$PROGRAM" $scene.json --out $scene.svg
   [ "$(tail -n 1 $scene.svg)" = '</svg>' ]
   [ "$("$PROGRAM" $scene.json --frames 100 | grep -c '^</svg>$')" = 101 ]
+  [ "$("$PROGRAM" $scene.json --thickness 400 | tail -n 1)" = '</svg>' ]
 done

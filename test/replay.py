@@ -152,9 +152,9 @@ def stem_paths(svg):
 
 
 class Picture:
-    def __init__(self, scene):
+    def __init__(self, scene, *options):
         self.scene = scene
-        self.svg, _ = draw(scene)
+        self.svg, _ = draw(scene, *options)
         self.end = scene["days"] * TICKS_PER_DAY + REST_TICKS
         paths = stem_paths(self.svg)
         self.stems = sorted((Stem(path, self.end) for path in paths), key=lambda stem: stem.born)

@@ -12,5 +12,6 @@ SUMS = {
 }
 
 for name, expected in SUMS.items():
-    svg = subprocess.check_output([os.environ["PROGRAM"], os.path.join(SCENES, name)])
-    assert hashlib.sha256(svg).hexdigest() == expected, f"the picture of {name} has changed"
+    for options in ([], ["--thickness", "100"]):
+        svg = subprocess.check_output([os.environ["PROGRAM"], os.path.join(SCENES, name), *options])
+        assert hashlib.sha256(svg).hexdigest() == expected, f"the picture of {name} has changed"
