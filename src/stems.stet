@@ -119,7 +119,7 @@ pub spec fn is_safe(room: Room, before: Pose, after: Pose) -> Bool {
 
 // A coordinate that's `along` thousandths of the way up a segment, `moment` thousandths of the way
 // through a glide. The result is in millionths of a unit.
-spec fn blend(from0: Int, to0: Int, from1: Int, to1: Int, along: Int, moment: Int) -> Int {
+pub spec fn blend(from0: Int, to0: Int, from1: Int, to1: Int, along: Int, moment: Int) -> Int {
   claim if 0 <= along <= 1000 and 0 <= moment <= 1000 {
     min(min(from0, to0), min(from1, to1)) * 1_000_000
       <= result
@@ -129,7 +129,7 @@ spec fn blend(from0: Int, to0: Int, from1: Int, to1: Int, along: Int, moment: In
   mix(mix(from0, to0, along), mix(from1, to1, along), moment)
 }
 
-spec fn mix(a: Int, b: Int, thousandths: Int) -> Int {
+pub spec fn mix(a: Int, b: Int, thousandths: Int) -> Int {
   claim if 0 <= thousandths <= 1000 { min(a, b) * 1000 <= result <= max(a, b) * 1000 }
 
   a * (1000 - thousandths) + b * thousandths
@@ -216,6 +216,16 @@ pub fn Stems.moving_ticks(self, ids: [Id]) -> List<Tick> {
 
 // Between them, these cover everywhere that the segments ever are.
 pub fn Stems.glides(self, ids: [Id]) -> List<Glide> {
+  claim every id in ids {
+    track = @tracks[id]
+    result.has(Glide { until: Int.max_value(), before: @pose(id), after: @pose(id) })
+      and every k in 1..track.size {
+        result.has(Glide { until: track[k].tick, before: track[k - 1].pose, after: track[k].pose })
+      }
+  }
+
+  claim every glide in result { is_safe(@room, glide.before, glide.after) }
+
   var glides = List<Glide>()
   for id in ids {
     track = @tracks[id]

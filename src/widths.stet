@@ -1,7 +1,7 @@
 // How wide a stem is drawn at each moment: as the artist asks, so far as the walls leave room. All
 // lengths are in tenths of a pixel.
-import ./leeway
-import ./room { Room, clearance }
+import ./leeway { fits }
+import ./room { clearance }
 import ./stems { Glide, Stems }
 import ./tree { Id, Tick }
 
@@ -18,10 +18,71 @@ data Limit { until: Tick, width: Int }
 // order and never get thinner. Nor do these, so they leave room for the glides that are yet to
 // come.
 pub fn fit(natural: [Stage], thickness: Thickness, ids: [Id], stems: Stems) -> List<Stage> {
-  end = natural[natural.size - 1].tick
-  limits = find_limits(ids, stems, wanted_at(natural, thickness, end))
+  require is_thickening(natural)
 
-  // A stem thickens as asked until it meets a limit, and again once that's over.
+  claim every stage in natural {
+    any fitted in result { fitted.tick == stage.tick }
+  }
+
+  claim every i in 1..result.size { result[i - 1].tick <= result[i].tick }
+
+  // No stem reaches into a wall or out of the room. A stage has a part in the width from the stage
+  // before it on, so it fits every glide that isn't over by then.
+  claim every i in 0..result.size {
+    every glide in stems.glides(ids) {
+      if i == 0 or result[i - 1].tick < glide.until {
+        fits(stems.room, glide.before, glide.after, result[i].width)
+      }
+    }
+  }
+
+  end = natural[natural.size - 1].tick
+  most = wanted_at(natural, thickness, end)
+  limits = find_limits(ids, stems, most)
+  ticks = turning_ticks(natural, thickness, limits)
+  stages = ticks.map(tick => Stage {
+    tick,
+    width: held(wanted_at(natural, thickness, tick), limits, tick),
+  })
+
+  prove every i in 0..stages.size { stages[i].width <= most and stages[i].tick <= end }
+  prove every i in 0..stages.size {
+    every limit in limits {
+      if i == 0 or stages[i - 1].tick < limit.until { stages[i].tick <= limit.until }
+    }
+  }
+
+  prove every i in 0..stages.size {
+    every glide in stems.glides(ids) {
+      if i == 0 or stages[i - 1].tick < glide.until {
+        fits(stems.room, glide.before, glide.after, stages[i].width)
+      }
+    }
+  } by {
+    leeway.thinner_fits(stems.room, glide.before, glide.after, stages[i].width)
+  }
+
+  stages
+}
+
+// No stage is later or wider than the last, and that has its tick to itself.
+fn is_thickening(stages: [Stage]) -> Bool {
+  last = stages.last() else return false
+  every i in 0..stages.size - 1 { stages[i].tick < last.tick and stages[i].width <= last.width }
+}
+
+// A stem thickens as asked until it meets a limit, and again once that's over.
+fn turning_ticks(natural: [Stage], thickness: Thickness, limits: [Limit]) -> List<Tick> {
+  claim every stage in natural { result.has(stage.tick) }
+  claim every i in 0..result.size {
+    every j in 0..i { result[j] <= result[i] }
+  }
+
+  claim every limit in limits {
+    result.has(limit.until) or limit.until >= natural[natural.size - 1].tick
+  }
+
+  end = natural[natural.size - 1].tick
   var ticks = natural.map(stage => stage.tick)
   for limit in limits {
     met = last_tick_within(natural, thickness, limit.width)
@@ -31,10 +92,15 @@ pub fn fit(natural: [Stage], thickness: Thickness, ids: [Id], stems: Stems) -> L
 
   ticks.sort()
   ticks.dedup()
-  ticks.map(tick => Stage { tick, width: held(wanted_at(natural, thickness, tick), limits, tick) })
+  ticks
 }
 
 fn held(wanted: Int, limits: [Limit], tick: Tick) -> Int {
+  claim result <= wanted and every limit in limits { tick > limit.until or result <= limit.width }
+
+  // Nothing but a limit holds a stem back.
+  claim result == wanted or any limit in limits { tick <= limit.until and result == limit.width }
+
   var width = wanted
   for limit in limits {
     if tick <= limit.until { width = min(width, limit.width) }
@@ -45,24 +111,61 @@ fn held(wanted: Int, limits: [Limit], tick: Tick) -> Int {
 
 // There's one for each glide in which a stroke that's `wanted` wide wouldn't fit.
 fn find_limits(ids: [Id], stems: Stems, wanted: Int) -> List<Limit> {
+  claim every glide in stems.glides(ids) { is_kept_clear(stems, glide, wanted, result) }
+
   // The vine left this much room as it grew.
-  if wanted <= 2 * clearance { return [] }
+  if wanted <= 2 * clearance {
+    prove every glide in stems.glides(ids) {
+      fits(stems.room, glide.before, glide.after, wanted)
+    } by {
+      leeway.ten_pixels_fit(stems.room, glide.before, glide.after, wanted)
+    }
+
+    return []
+  }
 
   glides = stems.glides(ids)
   nearby = leeway.walls_near(stems.room, glides, wanted)
   var limits = List<Limit>()
-  for glide in glides {
+  for i, glide in glides {
+    invariant every earlier in glides[..i] { is_kept_clear(stems, earlier, wanted, limits) }
+
     width = leeway.widest(nearby, glide.before, glide.after, wanted)
+    proof leeway.far_walls_dont_matter(stems.room, nearby, glide.before, glide.after, wanted, width)
     if width < wanted { limits.push(Limit { until: glide.until, width }) }
   }
 
   limits
 }
 
-// The width that the artist asks for, to the nearest unit.
+spec fn is_kept_clear(stems: Stems, glide: Glide, wanted: Int, limits: [Limit]) -> Bool {
+  fits(stems.room, glide.before, glide.after, wanted) or any limit in limits {
+    limit.until == glide.until and fits(stems.room, glide.before, glide.after, limit.width)
+  }
+}
+
+// The width that the artist asks for.
 fn wanted_at(natural: [Stage], thickness: Thickness, tick: Tick) -> Int {
+  proved require is_thickening(natural)
+
+  spec last = natural[natural.size - 1]
+  claim tick <= last.tick and result <= (last.width * thickness + 50) / 100
+  claim if tick == last.tick { result == (last.width * thickness + 50) / 100 }
+
   next = max(natural.partition_point(stage => stage.tick < tick), 1)
-  (from, to) = (natural[next - 1], natural[next])
+  scaled(natural[next - 1], natural[next], thickness, tick)
+}
+
+fn scaled(from: Stage, to: Stage, thickness: Thickness, tick: Tick) -> Int {
+  require from.tick < to.tick, from.tick <= tick <= to.tick, 0 <= from.width <= to.width
+
+  // It's that percentage of the natural width, to within half a unit.
+  spec ticks = to.tick - from.tick
+  spec natural = from.width * ticks + (to.width - from.width) * (tick - from.tick)
+  claim (100 * result * ticks - natural * thickness).abs() <= 50 * ticks
+  claim result <= (to.width * thickness + 50) / 100
+  claim if tick == to.tick { result == (to.width * thickness + 50) / 100 }
+
   span = to.tick - from.tick
   blended = from.width * (to.tick - tick) + to.width * (tick - from.tick)
   (blended * thickness + 50 * span) / (100 * span)

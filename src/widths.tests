@@ -1,4 +1,4 @@
-import ./room { Point, Rect }
+import ./room { Point, Rect, Room }
 import ./tree { seed }
 
 // One segment, which grows at tick 1 from 10 pixels left of a wall, with its end at `tip`.
