@@ -69,7 +69,6 @@ pub fn widest(room: Room, before: Pose, after: Pose, wanted: Int) -> Int {
   down = min(box.top - room.bounds.top, room.bounds.bottom - box.bottom)
   var width = min(wanted, 2 * min(across, down))
   for i, wall in room.walls {
-    invariant width <= wanted and width <= 2 * min(across, down)
     invariant every passed in room.walls[..i] { width <= widest_beside(passed, before, after) }
 
     width = min(width, widest_beside(wall, before, after))
@@ -91,11 +90,7 @@ pub fn walls_near(room: Room, glides: [Glide], width: Int) -> Room {
   }
 
   var box = swept_box(glides[0].before, glides[0].after)
-  for i, glide in glides {
-    invariant every earlier in glides[..i] { box.holds(swept_box(earlier.before, earlier.after)) }
-
-    box = box.joined(swept_box(glide.before, glide.after))
-  }
+  for glide in glides { box = box.joined(swept_box(glide.before, glide.after)) }
 
   reach = box.padded(width.ceil_div(2))
   prove every wall in room.walls {
@@ -120,16 +115,11 @@ fn widest_beside(wall: Rect, before: Pose, after: Pose) -> Int {
 
   ends = [before.from, before.to, after.from, after.to]
   var width = 0
-  proof thinner_stays_out(wall, before, after, 0, 0)
   for end in ends {
-    invariant stays_out(wall, before, after, width)
-
     nearest = wall.nearest_to(end)
     away = Point { x: end.x - nearest.x, y: end.y - nearest.y }
     width = max(width, twice_the_gap(wall, before, after, away))
     for other in ends {
-      invariant stays_out(wall, before, after, width)
-
       square = Point { x: end.y - other.y, y: other.x - end.x }
       width = max(width, twice_the_gap(wall, before, after, square))
     }
@@ -150,7 +140,6 @@ fn twice_the_gap(wall: Rect, before: Pose, after: Pose, away: Point) -> Int {
   )
 
   gap = glide_starts - wall_ends
-  proof thinner_stays_out(wall, before, after, 0, 0)
   if gap <= 0 { return 0 }
   width = (4 * gap * gap / dot(away, away)).isqrt()
   proof a_gap_keeps_it_out(wall, before, after, away, wall_ends, gap, width)

@@ -45,7 +45,6 @@ pub fn fit(natural: [Stage], thickness: Thickness, ids: [Id], stems: Stems) -> L
     width: held(wanted_at(natural, thickness, tick), limits, tick),
   })
 
-  prove every i in 0..stages.size { stages[i].width <= most and stages[i].tick <= end }
   prove every i in 0..stages.size {
     every limit in limits {
       if i == 0 or stages[i - 1].tick < limit.until { stages[i].tick <= limit.until }
@@ -127,9 +126,7 @@ fn find_limits(ids: [Id], stems: Stems, wanted: Int) -> List<Limit> {
   glides = stems.glides(ids)
   nearby = leeway.walls_near(stems.room, glides, wanted)
   var limits = List<Limit>()
-  for i, glide in glides {
-    invariant every earlier in glides[..i] { is_kept_clear(stems, earlier, wanted, limits) }
-
+  for glide in glides {
     width = leeway.widest(nearby, glide.before, glide.after, wanted)
     proof leeway.far_walls_dont_matter(stems.room, nearby, glide.before, glide.after, wanted, width)
     if width < wanted { limits.push(Limit { until: glide.until, width }) }

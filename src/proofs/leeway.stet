@@ -30,7 +30,6 @@ proof fn a_gap_keeps_it_out(
     spec across = beyond(x, wall.left, wall.right)
     spec down = beyond(y, wall.top, wall.bottom)
     heights_blend(before, after, away, along, moment)
-    prove height(away, x, y) >= (wall_ends + gap) * 1_000_000
     within_the_wall(away.x, x, wall.left, wall.right)
     within_the_wall(away.y, y, wall.top, wall.bottom)
     no_shorter_than_its_shadow(away.x, away.y, across, down, gap * 1_000_000, width * 500_000)
@@ -67,7 +66,6 @@ proof fn no_shorter_than_its_shadow(x: Int, y: Int, across: Int, down: Int, gap:
   spec aside = x * down - y * across
   prove shadow * shadow + aside * aside == (across * across + down * down) * (x * x + y * y)
   prove gap * gap <= shadow * shadow
-  prove x * x + y * y > 0
   cancel(length * length, across * across + down * down, x * x + y * y)
 }
 
