@@ -3,7 +3,7 @@
 part proofs/leeway
 
 import ./room { Point, Rect, Room }
-import ./stems { Glide, Pose, blend, is_safe, mix }
+import ./stems { Glide, Pose, blend, is_safe }
 
 // Whether a stem this wide stays in the room and out of every wall, throughout a glide.
 pub spec fn fits(room: Room, before: Pose, after: Pose, width: Int) -> Bool {

@@ -1,4 +1,3 @@
-import arrays
 import vectors { vec2 }
 
 // A room of 200 by 100 pixels, with a thin wall that stands on its floor.
@@ -37,13 +36,17 @@ test "a corner counts if a stem only passes it partway through a glide" {
 type Offset = Int where -50 <= it <= 50
 data Nudge { x: Offset, y: Offset }
 
+fn nudged(point: Point, nudge: Nudge) -> Point {
+  Point { x: point.x + nudge.x, y: point.y + nudge.y }
+}
+
 test "it's twice the least distance that's measured from the glide to a wall" (
   place: Nudge,
-  nudges: [Nudge; 3],
+  nudges: (Nudge, Nudge, Nudge),
 ) {
   room = Room { bounds: Rect.of_pixels(-99, -99, 198, 198), walls: [Rect.of_pixels(0, 0, 1, 3)] }
   start = Point { x: 4 * place.x, y: 4 * place.y }
-  [a, b, c] = arrays.map(nudges, nudge => Point { x: start.x + nudge.x, y: start.y + nudge.y })
+  (a, b, c) = (nudged(start, nudges.0), nudged(start, nudges.1), nudged(start, nudges.2))
   (before, after) = (Pose { from: start, to: a }, Pose { from: b, to: c })
   if not room.is_clear(swept_box(before, after)) { return }
 

@@ -129,7 +129,7 @@ pub spec fn blend(from0: Int, to0: Int, from1: Int, to1: Int, along: Int, moment
   mix(mix(from0, to0, along), mix(from1, to1, along), moment)
 }
 
-pub spec fn mix(a: Int, b: Int, thousandths: Int) -> Int {
+spec fn mix(a: Int, b: Int, thousandths: Int) -> Int {
   claim if 0 <= thousandths <= 1000 { min(a, b) * 1000 <= result <= max(a, b) * 1000 }
 
   a * (1000 - thousandths) + b * thousandths
