@@ -75,3 +75,62 @@ README.md or NOTES.md allows each of these, but they could disappoint an artist.
 - Options at and past their limits, and malformed ones. Scenes that were empty, cut short, piped, or
   had a byte order mark or a repeated key. The program piped into itself. `--out` as a link, a link to
   the scene, a folder or a device, and standard output on a full disk.
+
+## 2027-01-08, of cd306da
+
+A second look at the same code, where the first didn't go. It found **no new bug**. The one above,
+of short poles, is still unfixed.
+
+### For the owner to decide
+
+An owner could have wanted each of these, but they could surprise an artist, and none gives a warning.
+
+1. **Pruning a dead twig can fell the vine.** A cut takes the nearest living stem, however far off.
+   In the dungeon, with just the pruning `{"day": 87, "at": [321, 509]}`, the point is on a brown
+   twig. The twig stays, the trunk 10 pixels away is cut, and 1,426 segments become 235. With just
+   `{"day": 60, "at": [20, 610]}`, which is 90 pixels from any stem, 649 become 6.
+2. **In a dim room, a vine that's cut to the ground doesn't come back.** The seed's bud wakes, but has
+   no energy and no leaf. Give the dungeon's opening `"brightness": 30`, and just the pruning
+   `{"day": 30, "at": [110, 620]}`. All of seeds 1 to 40 end as a bare room. At 100, none does.
+3. **A pole that starts out away from the light is ignored.** The code means this, but neither
+   README.md nor NOTES.md says so, and README.md says to put poles "along the way that you want it to
+   go". Below, the poles lead from the root to the window, and the vine crawls along the floor. With
+   each of seeds 1 to 40, `--layer vine --day 10` is byte for byte that of a room with no poles.
+
+       {"width": 600, "height": 400, "root": [300, 400],
+        "poles": [{"from": [300, 400], "to": [60, 280]}, {"from": [60, 280], "to": [590, 220]}],
+        "openings": [{"x": 590, "y": 200, "width": 10, "height": 160}]}
+
+4. **A nearly dark window stops the leader,** since any opening counts as reached. Below, 8 of seeds
+   1 to 40 get to the skylight. Without the 1% window, all do.
+
+       {"width": 600, "height": 600, "root": [300, 600],
+        "poles": [{"from": [300, 600], "to": [300, 0]}],
+        "openings": [{"x": 270, "y": 0, "width": 60, "height": 10},
+                     {"x": 280, "y": 450, "width": 40, "height": 40, "brightness": 1}]}
+
+5. **A window that's laid out in tiles gives more light than the same window whole,** since sunbeams
+   add up. In that room, end the pole at [300, 100], and have just a window of 96 by 96 at (252, 32).
+   On day 30, seeds 1 to 8 have 332 to 389 segments. With the window as 36 tiles of 16 pixels, they
+   have 594 to 814, and with the whole window listed twice, 501 to 615.
+6. **Walls of small tiles take a lot of memory.** A room of 1,920 by 1,080, with its left and right
+   thirds solid, takes 0.1 seconds and 15 MB with two walls. In 4-pixel tiles, the same vine takes 12
+   seconds and 2 GB. At 7,680 by 4,320, 8-pixel tiles take 31 seconds and 1.9 GB, and 16-pixel ones
+   6 seconds and 52 MB.
+7. **Young leaves stop unfolding before the cut that takes them.** On day 33, 6 of the dungeon's 39
+   leaves differ from those of a dungeon without the pruning of day 34. The stems are in the same
+   places.
+
+### Tried, with nothing wrong
+
+- 300 random prunings in the two samples, on first and last days too, checked from the SVG alone.
+  Each ring is on its day, and at the nearest living stem or the longest stem's last third.
+- Chromium's pixels for four cells of a 10-frame sheet, whole and in each layer, at `--thickness 250`.
+  They match the stills to 3 levels in 255, and `front` over `behind` matches `vine` exactly.
+- With 40 seeds each, the samples mirrored, and the dungeon's poles reversed or listed both ways.
+  Also a trellis, a zigzag, rungs, a pole through a wall or a 20-pixel hatch, a pole down to a lit
+  floor, 10-pixel openings, and slanting shafts of 1-pixel steps beside a crack. At least 34 seeds
+  found the light in each.
+- Options before the scene, `-oFILE`, `--out=FILE` and `--`. File names that were odd, very long or
+  not UTF-8. `--out` as a named pipe, as standard output that's being appended to, or in a missing
+  folder. Seeds that were negative or too large, and fractions, nulls and unknown fields in a scene.
