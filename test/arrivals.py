@@ -1,0 +1,39 @@
+# Counts the seeds with which the built program's vine gets to a place.
+import concurrent.futures
+import json
+import os
+import re
+import subprocess
+
+from replay import numbers
+
+
+def rect(x, y, width, height):
+    return {"x": x, "y": y, "width": width, "height": height}
+
+
+def pole(start, end):
+    return {"from": start, "to": end}
+
+
+def stem_ends(scene):
+    """Where each segment ends on the last day. A full replay would be too slow for so many seeds."""
+    svg = subprocess.check_output([os.environ["PROGRAM"], "-"], input=json.dumps(scene), text=True)
+    for outline in re.findall(r"<path d='([^']*)' stroke='[^']*' stroke-width='\d+' stroke-opacity", svg):
+        x, y, *steps = numbers(outline)
+        for dx, dy in zip(steps[::2], steps[1::2]):
+            x, y = x + dx, y + dy
+            yield (x / 10, y / 10)
+
+
+def is_in(area, x, y):
+    return 0 <= x - area["x"] <= area["width"] and 0 <= y - area["y"] <= area["height"]
+
+
+def expect_arrivals(scene, goal, least=30, seeds=40):
+    def arrives(seed):
+        return any(is_in(goal, *end) for end in stem_ends({**scene, "seed": seed}))
+
+    with concurrent.futures.ThreadPoolExecutor(4) as pool:
+        count = sum(pool.map(arrives, range(1, seeds + 1)))
+    assert count >= least, f"only {count} of {seeds} seeds reach {goal} in {json.dumps(scene)}"
