@@ -1,4 +1,5 @@
 // Rooms for the tests that take generated inputs.
+import random
 import ./scene { Scene }
 
 // Places are on a coarse grid in a room of 160 pixels square, so that things often touch.
@@ -48,4 +49,40 @@ pub fn room(root: Spot, features: Features, seed_number: Int) -> Scene? {
     expect e.message.starts_with("root is inside") or e.message.contains("overlaps")
     return none
   }
+}
+
+// How far a pole leans in each quarter of its height, and how it's cut up and listed.
+pub data Route { leans: [Step; 4], length: Step, shuffle: Int }
+
+// A pole goes from the root to a skylight, in pieces of up to 16 pixels each way. They're in any
+// order and either direction, and some are given twice.
+pub fn tiled_pole(route: Route) -> Scene {
+  var places: List<(Int, Int)> = [(200, 200)]
+  for lean in route.leans {
+    (x, y) = places[places.size - 1]
+    for rise in 1 + route.length..50 by 1 + route.length {
+      places.push((x + (lean - 8) * 6 * rise / 50, y - rise))
+    }
+
+    places.push((x + (lean - 8) * 6, y - 50))
+  }
+
+  var rng = random.new(route.shuffle), poles = List<Text>()
+  for i in 1..places.size {
+    for _ in 0..1 + rng.below(8) / 7 {
+      (from, to) = if rng.chance(0.5) {
+        (places[i - 1], places[i])
+      } else {
+        (places[i], places[i - 1])
+      }
+
+      poles.push("\{\"from\": [{from.0}, {from.1}], \"to\": [{to.0}, {to.1}]}")
+    }
+  }
+
+  rng.shuffle(edit poles)
+  scene.parse("""
+    \{"width": 400, "height": 200, "days": 12, "root": [200, 200], "poles": [{poles.join(",")}],
+    "openings": [\{"x": 0, "y": 0, "width": 400, "height": 10}]}
+    """)
 }

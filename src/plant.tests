@@ -1,4 +1,4 @@
-import ./generated { Features, Spot, Step }
+import ./generated { Features, Route, Spot, Step }
 import ./scene { Opening }
 
 // A room of 300 by 200 pixels with these other fields.
@@ -105,6 +105,28 @@ fn Plant.first_shoot(self) -> List<Id> {
   }
 
   chain
+}
+
+fn distance_to_a_pole(setting: Scene, position: Vec) -> F64 {
+  distances = setting.poles.map(pole => {
+    along = (position - pole.foot).dot(pole.axis).clamp(0.0, pole.length)
+    (pole.foot + pole.axis * along - position).length()
+  })
+
+  distances.min() else panic("there's a pole")
+}
+
+test "a leader twines all the way up a pole, however that bends and is cut up" (route: Route) {
+  set_time_limit(120s)
+  setting = generated.tiled_pole(route)
+  plant = grown(setting)
+  leader = plant.first_shoot()
+  expect leader.any(id => plant.arrivals.has(id))
+  expect leader.all(id => distance_to_a_pole(setting, plant.stems.end(id).pixels()) < 8.0)
+  expect 0.4 < F64(leader.count(id => plant.behind_poles.has(id))) / F64(leader.size) < 0.6
+
+  // Nor does it matter how the pieces are listed.
+  expect plant.stems == grown(generated.tiled_pole(Route { ..route, shuffle: 0 })).stems
 }
 
 // A pole leads to a skylight, past a ledge that ends `gap` pixels from it.
