@@ -1,6 +1,9 @@
 # Notes
 
 ## Open questions about the spec
+- Should two long poles that meet at a corner be one support too? The ticket asks for poles that meet
+  end to end to be one, and for a scene without the fault to keep its picture. A vine already got
+  round such a corner, so those two stay apart, and their pictures are kept. README.md has the limits.
 - Should a thick stem be allowed to lie over a wall, as a leaf may? The ticket for `--thickness` asks
   for every stem to be P percent as wide, but a stem can grow 5 pixels from a wall, so one that's
   over 10 pixels wide could reach into it, or right through a thin one. Rule 3 was kept: just those
@@ -42,6 +45,8 @@
   Other stems give it no hold.
 - So that it doesn't tie knots, a tip ignores a pole that it has let go of, and the part before any
   place where a wall pushed it off. A side shoot ignores the pole that it started on.
+- For that rule, poles that are joined end to end are one pole, but a ring of them is two halves.
+  Where three or more ends meet, two poles are joined if each is the straightest way on from the other.
 - A sunbeam gets through any crack. The glow seeps around corners, and through one of 9 pixels, or
   of 5 if that lines up with its 5-pixel grid. A stem needs about 12.
 - Cracks only count for less in choosing the way: where a tip heads, whether it's getting nearer, and

@@ -2,7 +2,8 @@
 import ./glow { cell_size }
 import ./light { Light, beam_length, crossing }
 import ./room { Point, Rect, Room }
-import ./scene { Opening, Pole, Scene }
+import ./scene { Opening, Scene }
+import ./support { Pole }
 
 // The masonry that's drawn around the room.
 pub const frame_width = 260

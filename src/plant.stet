@@ -294,7 +294,7 @@ fn Plant.stirring_shoots(edit self, scene: Scene, light: Light, canopy: Canopy) 
       shoots.push(Shoot.leader(@origin(id), edit @rng))
     } else if @rng.chance(stirring_chance * light.at(@stems.end(id)))
         and @has_elbow_room(id, canopy) {
-      shoots.push(Shoot.side(@origin(id), scene.poles, scene.room, edit @rng))
+      shoots.push(Shoot.side(@origin(id), scene.supports, scene.room, edit @rng))
     }
   }
 

@@ -2,6 +2,7 @@
 import json { Json }
 import vectors { vec2 }
 import ./room { Point, Rect, Room, Vec, clearance, units_per_pixel }
+import ./support { Pole, Support }
 
 // The light is worked out for every part of the room, so its size has to have a limit.
 const max_side = 10_000
@@ -43,9 +44,6 @@ data SceneFile {
 
 SceneFile is Json
 
-// `axis` is a unit vector along the pole.
-pub data Pole { foot: Vec, axis: Vec, length: F64 }
-
 // `sun` is a unit vector along the sunbeam, and a brightness of 1 is ordinary daylight.
 pub data Opening { area: Rect, sun: Vec, brightness: F64 }
 
@@ -57,6 +55,7 @@ pub data Scene {
   days: Day,
   seed: Int,
   poles: List<Pole>,
+  supports: List<Frozen<Support>>,  // the same poles, as a tip finds them
   openings: List<Opening>,
   prunings: List<Pruning>,
 }
@@ -77,12 +76,14 @@ pub fn parse(source: [u8]) -> Scene {
   root = planting_spot(room, to_point(file.root))
     else fail InvalidScene { message: "root is inside a wall, or has no room to grow" }
 
+  poles = file.poles.map(entry => Pole.between(to_point(entry.from), to_point(entry.to)))
   Scene {
     room,
     root,
     days: file.days,
     seed: file.seed,
-    poles: file.poles.map(entry => to_pole(entry)),
+    poles,
+    supports: support.join(poles),
     openings,
     prunings: file.prunings.map(entry => Pruning {
       day: entry.day,
@@ -93,12 +94,6 @@ pub fn parse(source: [u8]) -> Scene {
 
 fn to_point(place: Place) -> Point {
   Point { x: place.0 * units_per_pixel, y: place.1 * units_per_pixel }
-}
-
-fn to_pole(entry: PoleEntry) -> Pole {
-  foot = to_point(entry.from).pixels()
-  span = to_point(entry.to).pixels() - foot
-  Pole { foot, axis: span / span.length(), length: span.length() }
 }
 
 fn to_opening(entry: OpeningEntry) -> Opening {

@@ -6,8 +6,9 @@ import random { Rng }
 import vectors { vec2 }
 import ./light { Light }
 import ./room { Point, Room, Vec }
-import ./scene { Pole, Scene }
+import ./scene { Scene }
 import ./stems { Stems, segment_length }
+import ./support { Support }
 import ./tree { Id, Tick }
 import ./twine { Twine, grip, is_touching, way_to_pole }
 
@@ -54,10 +55,10 @@ pub type Shoot {
   wander: F64 = 0.0,       // how sharply it's veering, in radians for each segment
   soft: List<Joint> = [],  // from the oldest to the tip
   twine: Twine? = none,
-  used_poles: List<Pole> = [],   // those that it has let go of by itself
-  lost_grips: List<Twine> = [],  // the places where it has come off a pole
-  phase: F64,                    // where the tip is in its circle
-  swing: F64 = 0.0,              // how far the circling has turned the tip, in radians
+  used_poles: List<Frozen<Support>> = [],  // those that it has let go of by itself
+  lost_grips: List<Twine> = [],            // the places where it has come off a pole
+  phase: F64,                              // where the tip is in its circle
+  swing: F64 = 0.0,                        // how far the circling has turned the tip, in radians
 }
 
 // A place where the next segment could end.
@@ -81,7 +82,7 @@ pub fn Shoot.leader(origin: Origin, edit rng: Rng) -> Shoot {
 }
 
 // A side shoot is short, and turns away from the pole that its parent is on.
-pub fn Shoot.side(origin: Origin, poles: [Pole], room: Room, edit rng: Rng) -> Shoot {
+pub fn Shoot.side(origin: Origin, poles: [Frozen<Support>], room: Room, edit rng: Rng) -> Shoot {
   var shoot = Shoot.leader(origin, edit rng)
   shoot.full_length = bud_spacing * rng.between(2, 7) + 2
   shoot.used_poles = poles.filter(pole => is_touching(pole, room, origin.position))
@@ -151,7 +152,7 @@ fn Shoot.stiffen(edit self) {
 
 // Where the tip would like to go, by the light, its own weight and the support that it has found.
 // The longer the answer, the more sharply it turns.
-fn Shoot.pull(self, end: Point, toward_light: Vec, room: Room, poles: [Pole]) -> Vec {
+fn Shoot.pull(self, end: Point, toward_light: Vec, room: Room, poles: [Frozen<Support>]) -> Vec {
   if way_to_pole(poles, room, end.pixels(), toward_light) is some(way) { return way * 2.2 }
 
   // A side shoot arches out first, or it would only run along the wall beside its parent.
@@ -186,7 +187,7 @@ fn Shoot.way_along_wall(self, way_to_wall: Vec, toward_light: Vec) -> Vec? {
 
 // A tip that a wall pushes off its pole may take hold again further on. But it never goes back, or
 // it would tie itself in knots.
-fn Shoot.may_take(self, pole: Pole, position: Vec) -> Bool {
+fn Shoot.may_take(self, pole: Frozen<Support>, position: Vec) -> Bool {
   @twine?.pole != pole
     and not @used_poles.has(pole)
     and @lost_grips.all(lost => lost.pole != pole or lost.is_passed_by(position))
@@ -202,14 +203,14 @@ pub fn Shoot.options(
   edit rng: Rng,
 ) -> List<Step> {
   toward_light = light.lure_direction(end)
-  poles = scene.poles.filter(pole => @may_take(pole, end.pixels()))
+  poles = scene.supports.filter(pole => @may_take(pole, end.pixels()))
   var steps = List<Step>()
   held = grip(@twine, poles, scene.room, end.pixels(), toward_light)
   onward = held?.next(end.pixels(), toward_light)
   if @twine is some(had) and onward?.pole != had.pole { @used_poles.push(had.pole) }
   if onward is some(twine) {
     way = (twine.position() - end.pixels()).normalize() else panic("it's at least a segment away")
-    steps.push(Step { ..step_from(end, way, :twining(twine)), heading: twine.course })
+    steps.push(Step { ..step_from(end, way, :twining(twine)), heading: twine.course() })
   }
 
   @wander = 0.7 * @wander + 0.16 * (rng.float() - 0.5)

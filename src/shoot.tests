@@ -60,7 +60,7 @@ fn takes_the_pole(away: Int) -> Bool {
   )
   origin = Origin { bud: 0, position: vec2(F64(100 + away), 150.0), heading: up, span: 0 }
   var rng = random.new(1)
-  var shoot = Shoot.side(origin, setting.poles, setting.room, edit rng)
+  var shoot = Shoot.side(origin, setting.supports, setting.room, edit rng)
   steps = shoot.options(Point { x: 1030, y: 1000 }, setting, Light(setting.room, []), edit rng)
   steps[0].kind is :twining(_)
 }
