@@ -121,6 +121,20 @@ test "a pruning that wakes nothing is reported" with scenarios {
   })
 }
 
+const dungeon: [u8] = embed "../scenes/dungeon.json"
+
+fn dungeon_pruned(pruning: Str) -> Text { dungeon.utf8_lossy().replace(`{"day": 34}`, pruning) }
+
+test "a pruning that's far from every stem still cuts one, with a warning" with scenarios {
+  set_time_limit(120s)
+  with_tool(() => {
+    result = run_command("- --day 31", input: dungeon_pruned(`{"day": 30, "at": [20, 610]}`))
+    expect result.exit_code == 0 and result.stdout.contains("fill='none' stroke='#fff'")
+    expect result.stderr
+      == "vine: on day 30, the stem that was cut is far from the pruning's place\n"
+  })
+}
+
 test "a vine only flowers in good light" with scenarios {
   with_tool(() => {
     longer = cell.replace(`"days": 6`, `"days": 30`)

@@ -578,6 +578,19 @@ test "in the dungeon, each day's income, growth and cuts are the model's" {
   expect grow_beside_the_model(Scene { ..scene.parse(dungeon), seed: each(1..=3) }) >= 10
 }
 
+test "a pruning that's aimed at a brown twig takes the twig, and no living stem" {
+  set_time_limit(120s)
+  setting = Scene { ..scene.parse(dungeon), seed: 1, days: 65, prunings: [] }
+  before = grown(setting)
+  place = Point { x: 4770, y: 3400 }
+  after = grown(Scene { ..setting, prunings: [Pruning { day: 65, at: place }] })
+
+  twig = after.cuts[0].segment else panic("there's a stem")
+  expect before.tree.withered_at[twig] is not none and after.tree.cut_at[twig] == 65 * 6
+  expect square_between(after.stems.end(twig), place) < 60 * 60
+  expect after.ids().all(id => after.tree.is_living(id) == before.tree.is_living(id))
+}
+
 test "wherever a cut is aimed in a thicket, no living stem is nearer than the one that it takes" {
   set_time_limit(120s)
   thicket = grown(Scene { ..under_a_skylight(100), days: 40 })
