@@ -119,6 +119,21 @@ fn Plant.prune(edit self, pruning: Pruning) {
     @tree == old @tree and every id in 1..@tree.size() { not @tree.is_living(id) }
   }
 
+  // If no living stem is nearer to its place than a withered one that can still be seen, it removes
+  // no living stem. A withered stem has wholly crumbled after 22 days.
+  claim every twig in 1..@tree.size() {
+    if pruning.at is some(place)
+        and (old @tree).cut_at[twig] is none
+        and (old @tree).withered_at[twig] is some(withered)
+        and @now < withered + 22 * ticks_per_day
+        and every id in 1..@tree.size() {
+          not (old @tree).is_living(id)
+            or @stems.pose(twig).squared_distance(place) <= @stems.pose(id).squared_distance(place)
+        } {
+      every id in 0..@tree.size() { @tree.is_living(id) == (old @tree).is_living(id) }
+    }
+  }
+
   // It neither costs energy nor gives any.
   claim @tree.stored == old @tree.stored and @tree.received == old @tree.received
 

@@ -500,11 +500,17 @@ fn Plant.stem_below(self, id: Id) -> List<Id> {
 
 fn square_between(a: Point, b: Point) -> Int { (a.x - b.x).pow(2) + (a.y - b.y).pow(2) }
 
-// Where the shears should fall. A tie goes to the older segment.
+// Whether a segment can still be seen. A withered one has wholly crumbled after 22 days.
+fn Plant.is_there(self, id: Id) -> Bool {
+  @tree.cut_at[id] is none and (@tree.withered_at[id] is not some(tick) or @now - tick < 22 * 6)
+}
+
+// Where the shears should fall. A tie goes to a withered segment, and then to the older one.
 fn Plant.plain_cut(self, at: Point?) -> Id? {
   living = @ids()[1..].filter(id => @is_on_the_vine(id))
   if at is some(place) {
-    return living.min_by(id => {
+    withered = @ids()[1..].filter(id => @is_there(id) and not @is_on_the_vine(id))
+    return (withered + living).min_by(id => {
       pose = @stems.pose(id)
 
       // These are the squares of a triangle's sides, and Heron's formula gives that of its height.
@@ -520,7 +526,7 @@ fn Plant.plain_cut(self, at: Point?) -> Id? {
   longest[max(longest.size / 3, 1) - 1]
 }
 
-// This walks along each living stem, a tenth of a pixel at a time.
+// This walks along each stem, a tenth of a pixel at a time.
 fn Plant.expect_no_stem_nearer(self, cut: Id, place: Vec) {
   distances = @ids().map(id => {
     pose = @stems.pose(id)
@@ -534,7 +540,7 @@ fn Plant.expect_no_stem_nearer(self, cut: Id, place: Vec) {
   })
 
   for id in @ids()[1..] {
-    expect not @is_on_the_vine(id) or distances[cut] <= distances[id] + 0.1
+    expect not @is_there(id) or distances[cut] <= distances[id] + 0.1
   }
 }
 
@@ -545,11 +551,12 @@ fn Plant.make_a_checked_cut(edit self, pruning: Pruning) {
   }
 
   below = if segment is some(id) { @stem_below(id)[1..] + [seed] } else { List<Id>() }
-  woken = below.first_where(id => @tree.buds[id] is :sleeping)
+  woken = below.first_where(id => @tree.buds[id] is :sleeping and @is_on_the_vine(id))
   spared = @tips.filter(tip => not @stem_below(tip.shoot.tip).any(id => segment == id))
   @prune(pruning)
 
-  expect @cuts.last() == Cut { day: pruning.day, segment, woken }
+  expect @cuts.last() is some(cut)
+    and (cut.day, cut.segment, cut.woken) == (pruning.day, segment, woken)
   expect @tips[..spared.size] == spared
   expect @tips[spared.size..].map(tip => (tip.shoot.tip, tip.shoot.is_leader()))
     == if woken is some(bud) { [(bud, true)] } else { List<(Id, Bool)>() }
@@ -591,7 +598,7 @@ test "a pruning that's aimed at a brown twig takes the twig, and no living stem"
   expect after.ids().all(id => after.tree.is_living(id) == before.tree.is_living(id))
 }
 
-test "wherever a cut is aimed in a thicket, no living stem is nearer than the one that it takes" {
+test "wherever a cut is aimed in a thicket, no stem is nearer than the one that it takes" {
   set_time_limit(120s)
   thicket = grown(Scene { ..under_a_skylight(100), days: 40 })
   for leaf in thicket.leaves {
@@ -599,6 +606,26 @@ test "wherever a cut is aimed in a thicket, no living stem is nearer than the on
     plant.make_a_checked_cut(Pruning { day: 40, at: thicket.stems.end(leaf.segment) })
     plant.make_a_checked_cut(Pruning { day: 40, at: Point.nearest(thicket.middle_of(leaf)) })
   }
+}
+
+test "at any stage of a twig's decay, a cut that's aimed at either end of a segment is the model's" {
+  set_time_limit(120s)
+  setting = Scene { ..under_a_skylight(100), days: 60 }
+  light = Light(setting.room, setting.openings)
+  var plant = Plant(setting), ages = Set<Int>()
+  for day in 1..=setting.days {
+    plant.live_a_day(setting, light)
+    for id in plant.ids().filter(each => plant.tree.buds[plant.tree.parents[each]] is not :absent) {
+      age = (plant.now - (plant.tree.withered_at[id] else continue)) / 6
+      if not ages.add(age) { continue }
+      for at in [plant.stems.pose(id).from, plant.stems.end(id)] {
+        var pruned = copy plant
+        for _ in 1..=2 { pruned.make_a_checked_cut(Pruning { day, at }) }
+      }
+    }
+  }
+
+  expect ages.has_all(Set.of([1, 16, 21, 22, 23]))
 }
 
 test "in any room, each day's income, growth and cuts are the model's" (
