@@ -16,7 +16,8 @@
 3. Stems never pass through walls or leave the room, even while they swing and droop. That goes for
    their whole width, at any `--thickness`.
 4. Pruning removes everything beyond the cut, and nothing else.
-5. Pruning wakes the nearest sleeping bud below the cut, and no other.
+5. Pruning wakes the nearest sleeping bud below the cut that's on a living stem or the seed, and no
+   other.
 6. The vine stays in one piece: nothing lives on beyond a dead stem, and no stem comes loose.
 7. The same scene and options always give the same picture.
 8. Every segment is 5 pixels long, on a pole too, and a tip grows at most six in a day. A segment's
@@ -31,6 +32,7 @@
 13. Nothing in a sheet spills into another cell.
 14. Thickness never changes where or when anything grows, withers or is cut.
 15. Without `--thickness`, or with 100, every picture is byte for byte what it was before that option.
+16. A pruning whose nearest stem is withered removes no living stem.
 
 ## Other rules that a user would notice
 - The seed holds 1,200 units, and a 5-pixel segment costs 10, with its leaf and later thickening.
@@ -57,8 +59,8 @@
 - A shoot stops circling and drooping when it stops growing for good.
 - The leader grows until it reaches an opening, hangs too far or stops getting nearer to the light.
   Until an opening is reached, another bud then takes over. Side shoots are short.
-- A pruning cuts the living stem nearest to its point. With a day alone, the longest stem loses its
-  last third.
+- A withered stem starts to crumble after 16 days, and can be cut until it's wholly gone, after 22.
+  Of two stems that are equally near to a pruning, and both living or both withered, the older is cut.
 - A bud that a cut wakes is a leader, but competes for energy like any other.
 - The seed has one sleeping bud. A pruning that finds no stem, or no bud below it, prints a warning.
 - Prunings on the same day happen in the order that they're listed.

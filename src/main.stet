@@ -122,7 +122,7 @@ fn run(options: Options) {
   }
 
   (drawn, cuts) = render(source, options)
-  for cut in cuts { warn_if_fruitless(cut) }
+  for cut in cuts { warn_about(cut) }
   if not drawn.has_stem { io.print_error("vine: no stem to show") }
 
   io.save_or_print(options.out?.path(), add => add(drawn.svg)) catch e {
@@ -130,7 +130,11 @@ fn run(options: Options) {
   }
 }
 
-fn warn_if_fruitless(cut: plant.Cut) {
+fn warn_about(cut: plant.Cut) {
+  if cut.is_far_from_its_place {
+    io.print_error("vine: on day {cut.day}, the stem that was cut is far from the pruning's place")
+  }
+
   if cut.segment is none {
     io.print_error("vine: on day {cut.day}, there was no living stem to prune")
   } else if cut.woken is none {

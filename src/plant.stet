@@ -3,7 +3,7 @@ import random { Rng }
 import ./canopy { Canopy, Leaf }
 import ./energy { Bid }
 import ./light { Light }
-import ./pruning { segment_to_cut }
+import ./pruning { is_far, last_third, nearest_segment }
 import ./room { Point, Vec }
 import ./scene { Day, Pruning, Scene }
 import ./shoot { Origin, Shoot, bud_spacing, soft_ticks, turned, up }
@@ -32,9 +32,9 @@ const most_crowding = 7
 // A shoot that's still growing, and how many more segments it has been given energy for today.
 data Tip { shoot: Shoot, allowance: Size = 0, is_finished: Bool = false }
 
-// What came of a pruning. It has no segment if no stem was alive, and no bud if none slept below
-// it.
-pub data Cut { day: Day, segment: Id?, woken: Id? }
+// What came of a pruning. It has no segment if there was no stem to cut, and no bud if none slept
+// below it.
+pub data Cut { day: Day, segment: Id?, woken: Id?, is_far_from_its_place: Bool = false }
 
 pub type Plant {
   pub readonly tree: Tree,
@@ -145,22 +145,32 @@ fn Plant.prune(edit self, pruning: Pruning) {
   claim if @cuts.last()?.woken is some(bud) { @tips.last()?.shoot.tip == bud }
   claim every tip in @tips { @tree.is_living(tip.shoot.tip) }
 
-  // That bud slept below the cut, and no sleeping bud was nearer.
+  // That bud slept on a living stem below the cut, and no other such bud was nearer.
   claim if @cuts.last() is some(Cut { segment: some(cut), woken, .. }) {
     (woken is not some(bud)
         or (bud < cut
           and is_beyond(@tree.parents, cut, bud)
-          and (old @tree.buds)[bud] is :sleeping))
+          and (old @tree.buds)[bud] is :sleeping
+          and (old @tree).is_living(bud)))
       and every id in 0..cut {
-        if is_beyond(@tree.parents, cut, id) and (old @tree.buds)[id] is :sleeping {
+        if is_beyond(@tree.parents, cut, id)
+            and (old @tree.buds)[id] is :sleeping
+            and (old @tree).is_living(id) {
           woken is some(bud) and id <= bud
         }
       }
   }
 
-  segment = segment_to_cut(@tree, @stems, pruning.at)
+  segment = if pruning.at is some(place) {
+    nearest_segment(@tree, @stems, place, @now)
+  } else {
+    last_third(@tree)
+  }
+
+  is_far_from_its_place =
+    segment is some(id) and pruning.at is some(place) and is_far(@stems, id, place)
   woken = if segment is some(id) { @tree.prune(id, @now) } else { none }
-  @cuts.push(Cut { day: pruning.day, segment, woken })
+  @cuts.push(Cut { day: pruning.day, segment, woken, is_far_from_its_place })
   @drop_dead_tips()
   if woken is some(bud) {
     @tips.push(Tip { shoot: Shoot.leader(@origin(bud), edit @rng) })

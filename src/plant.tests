@@ -500,6 +500,18 @@ fn Plant.stem_below(self, id: Id) -> List<Id> {
 
 fn square_between(a: Point, b: Point) -> Int { (a.x - b.x).pow(2) + (a.y - b.y).pow(2) }
 
+// The square of a segment's distance from `place`.
+fn Plant.plain_square(self, id: Id, place: Point) -> Int {
+  pose = @stems.pose(id)
+
+  // These are the squares of a triangle's sides, and Heron's formula gives that of its height.
+  a = square_between(place, pose.from)
+  b = square_between(place, pose.to)
+  base = square_between(pose.from, pose.to)
+  height = (4 * a * b - (a + b - base).pow(2)) / (4 * base)
+  if (a - b).abs() >= base { min(a, b) } else { height }
+}
+
 // Whether a segment can still be seen. A withered one has wholly crumbled after 22 days.
 fn Plant.is_there(self, id: Id) -> Bool {
   @tree.cut_at[id] is none and (@tree.withered_at[id] is not some(tick) or @now - tick < 22 * 6)
@@ -510,16 +522,7 @@ fn Plant.plain_cut(self, at: Point?) -> Id? {
   living = @ids()[1..].filter(id => @is_on_the_vine(id))
   if at is some(place) {
     withered = @ids()[1..].filter(id => @is_there(id) and not @is_on_the_vine(id))
-    return (withered + living).min_by(id => {
-      pose = @stems.pose(id)
-
-      // These are the squares of a triangle's sides, and Heron's formula gives that of its height.
-      a = square_between(place, pose.from)
-      b = square_between(place, pose.to)
-      base = square_between(pose.from, pose.to)
-      height = (4 * a * b - (a + b - base).pow(2)) / (4 * base)
-      if (a - b).abs() >= base { min(a, b) } else { height }
-    })
+    return (withered + living).min_by(id => @plain_square(id, place))
   }
 
   longest = try living.map(id => @stem_below(id)).min_by(stem => -stem.size)
@@ -553,10 +556,11 @@ fn Plant.make_a_checked_cut(edit self, pruning: Pruning) {
   below = if segment is some(id) { @stem_below(id)[1..] + [seed] } else { List<Id>() }
   woken = below.first_where(id => @tree.buds[id] is :sleeping and @is_on_the_vine(id))
   spared = @tips.filter(tip => not @stem_below(tip.shoot.tip).any(id => segment == id))
+  is_far_from_its_place =
+    segment is some(id) and pruning.at is some(place) and @plain_square(id, place) > 400 * 400
   @prune(pruning)
 
-  expect @cuts.last() is some(cut)
-    and (cut.day, cut.segment, cut.woken) == (pruning.day, segment, woken)
+  expect @cuts.last() == Cut { day: pruning.day, segment, woken, is_far_from_its_place }
   expect @tips[..spared.size] == spared
   expect @tips[spared.size..].map(tip => (tip.shoot.tip, tip.shoot.is_leader()))
     == if woken is some(bud) { [(bud, true)] } else { List<(Id, Bool)>() }
@@ -610,7 +614,7 @@ test "wherever a cut is aimed in a thicket, no stem is nearer than the one that 
 
 test "at any stage of a twig's decay, a cut that's aimed at either end of a segment is the model's" {
   set_time_limit(120s)
-  setting = Scene { ..under_a_skylight(100), days: 60 }
+  setting = Scene { ..scene.parse(dungeon), seed: 1 }
   light = Light(setting.room, setting.openings)
   var plant = Plant(setting), ages = Set<Int>()
   for day in 1..=setting.days {

@@ -10,5 +10,14 @@ test "a cut that's aimed at one of two stems spares the other" {
       and tree.sprout(parent, false) is not none
   }
 
-  expect segment_to_cut(tree, stems, Point { x: 510, y: 830 }) == 4
+  expect nearest_segment(tree, stems, Point { x: 510, y: 830 }, 9) == 4
+}
+
+test "a place is far from a stem that's over 40 pixels away" {
+  room = Room { bounds: Rect.of_pixels(0, 0, 100, 100), walls: [] }
+  var stems = Stems(room, Point { x: 500, y: 900 })
+  expect stems.extend(seed, Point { x: 500, y: 850 }, 1)
+  for (x, y) in [(900, 870), (500, 450), (740, 530)] {
+    expect not is_far(stems, 1, Point { x, y }) and is_far(stems, 1, Point { x: x + 1, y })
+  }
 }

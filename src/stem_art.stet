@@ -4,6 +4,7 @@ import ./room { clearance }
 import ./timeline { Key, Timeline, go_on, stages }
 import ./tree { Id, Tick }
 import ./widths { Stage, Thickness }
+import ./withering { ticks_to_crumble, ticks_to_vanish }
 
 // A stem's color at each age, in days.
 const colors_by_age = [
@@ -16,7 +17,6 @@ const colors_by_age = [
 
 // A withered stem dries out, and some days later it crumbles away.
 const drying_colors = [(2, "#9c9440"), (6, "#70563a")]
-const days_to_crumble = 16
 
 // A few segments in a row that look alike, and so are drawn as one path.
 data Piece { ids: List<Id>, natural_widths: List<Stage> = [] }
@@ -130,8 +130,8 @@ fn fading(id: Id, plant: Plant) -> List<Key> {
   var fades = List<(Tick, Tick)>()
   if plant.tree.cut_at[id] is some(cut) { fades.push((cut, cut + 3)) }
   if plant.tree.withered_at[id] is some(withered) {
-    crumbling = withered + days_to_crumble * ticks_per_day
-    if crumbling < plant.now { fades.push((crumbling, crumbling + 6 * ticks_per_day)) }
+    crumbling = withered + ticks_to_crumble
+    if crumbling < plant.now { fades.push((crumbling, withered + ticks_to_vanish)) }
   }
 
   start = fades.map(fade => fade.0).min() else return [(0, "1")]

@@ -111,34 +111,36 @@ fn Tree.branch(self, base: Id) -> List<Bool> {
   is_in
 }
 
-// The nearest sleeping bud on the way from `cut` down to the seed.
+// The nearest sleeping bud on the way from `cut` down to the seed. One that has withered is dead.
 fn Tree.sleeping_bud_below(self, cut: Id) -> Id? {
-  require seed < cut < @size(), @is_living(cut)
+  require seed < cut < @size()
 
   claim if result is some(bud) {
     bud < cut and is_beyond(@parents, cut, bud) and @buds[bud] is :sleeping and @is_living(bud)
   }
 
   claim every id in 0..cut {
-    if is_beyond(@parents, cut, id) and @buds[id] is :sleeping { result is some(bud) and id <= bud }
+    if is_beyond(@parents, cut, id) and @buds[id] is :sleeping and @is_living(id) {
+      result is some(bud) and id <= bud
+    }
   }
 
   var at = cut
   while at != seed {
-    invariant at <= cut and @is_living(at)
+    invariant at <= cut
     invariant every id in 0..=at { is_beyond(@parents, cut, id) == is_beyond(@parents, at, id) }
 
     at = @parents[at]
-    if @buds[at] is :sleeping { return at }
+    if @buds[at] is :sleeping and @is_living(at) { return at }
   }
 
   none
 }
 
-// Cuts through the foot of the segment `cut`. Returns the bud that this wakes, or none if no bud
-// sleeps below the cut.
+// Cuts through the foot of the segment `cut`, which may have withered. Returns the bud that this
+// wakes, or none if no living bud sleeps below the cut.
 pub fn Tree.prune(edit self, cut: Id, now: Tick) -> Id? {
-  require seed < cut < @size(), @is_living(cut)
+  require seed < cut < @size(), @cut_at[cut] is none
 
   // Everything beyond the cut is removed, and nothing else is.
   claim @parents == old @parents and @withered_at == old @withered_at
@@ -155,9 +157,10 @@ pub fn Tree.prune(edit self, cut: Id, now: Tick) -> Id? {
       and @is_living(bud)
   }
 
-  // No sleeping bud was nearer. Numbers fall on the way down, so the nearest has the highest.
+  // No living, sleeping bud was nearer. Numbers fall on the way down, so the nearest has the
+  // highest.
   claim every id in 0..cut {
-    if is_beyond(@parents, cut, id) and (old @buds)[id] is :sleeping {
+    if is_beyond(@parents, cut, id) and (old @buds)[id] is :sleeping and (old self).is_living(id) {
       result is some(bud) and id <= bud
     }
   }

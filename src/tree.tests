@@ -57,3 +57,10 @@ test "a withered twig wakes nothing, and goes with a later cut" {
   _ = tree.prune(2, 9)
   expect tree.withered_at[6] == 5 and tree.cut_at[6] == 9
 }
+
+test "a cut through a withered twig passes over its dead buds, and wakes a living one" {
+  var tree = forked()
+  tree.wither(3, 5)
+  expect tree.prune(7, 9) == 1
+  expect living(tree) == [0, 1, 2, 4, 6] and tree.cut_at[7] == 9 and tree.cut_at[5] is none
+}

@@ -1,5 +1,6 @@
-// Decides which branches have been in the shade for too long.
-import ./tree { Id, Tree, seed }
+// Decides which branches have been in the shade for too long, and how long they then last.
+import ./plant { ticks_per_day }
+import ./tree { Id, Tick, Tree, seed }
 
 // A branch is shaded if its best leaf gets no more than this much light, in thousandths of
 // daylight.
@@ -10,6 +11,16 @@ const shade_level = 210
 const shade_ratio = 4
 
 pub const days_to_wither = 12
+
+// This long after it withers, a stem starts to crumble, and then has wholly crumbled.
+pub const ticks_to_crumble = 16 * ticks_per_day
+pub const ticks_to_vanish = 22 * ticks_per_day
+
+// Whether a segment, living or withered, is still part of the vine.
+pub fn is_standing(tree: Tree, id: Id, now: Tick) -> Bool {
+  tree.cut_at[id] is none
+    and (tree.withered_at[id] is not some(withered) or now < withered + ticks_to_vanish)
+}
 
 // For each shaded branch, by its first segment, how many days in a row it has been so.
 pub type Withering { shaded_days: Map<Id, Int> }

@@ -321,6 +321,12 @@ for name in sorted(os.listdir(SCENES)):
 
 assert min(check_colors(Picture(sample("dungeon.json")))) > 0, "the dungeon has withered stems and leaves"
 
+# A cut at a brown twig shows its ring there, and takes only withered stems.
+tidied = check({**sample("dungeon.json"), "seed": 1, "prunings": [{"day": 65, "at": [477, 340]}]})
+[ring] = tidied.cuts
+taken = [stem for stem in tidied.stems if stem.gone == ring.tick + CUT_FADE]
+assert math.dist(ring.place, (477, 340)) < 6 and all(stem.withered < ring.tick for stem in taken)
+
 assert check(TOWER).cuts[0].place[1] < 350
 
 pictures = [check(generated_room(seed)) for seed in range(60)]
