@@ -135,6 +135,30 @@ test "a pruning that's far from every stem still cuts one, with a warning" with 
   })
 }
 
+// A pole leads up to these squares of sky, each with its x, y and side.
+fn under_windows(squares: [(Int, Int, Int)]) -> Text {
+  openings = squares.map(
+    ((x, y, side)) => "\{\"x\": {x}, \"y\": {y}, \"width\": {side}, \"height\": {side}}"
+  )
+  `{"width": 600, "height": 600, "days": 30, "root": [300, 600], `
+    + `"poles": [{"from": [300, 600], "to": [300, 100]}], "openings": [`
+    + openings.join(",")
+    + "]}"
+}
+
+test "a window grows the same vine whole, in 36 tiles or listed twice" with scenarios {
+  set_time_limit(120s)
+  with_tool(() => {
+    window = (252, 32, 96)
+    whole = run_command("- --layer vine", input: under_windows([window]))
+    tiles = List.filled_by(36, i => (252 + i / 6 * 16, 32 + i % 6 * 16, 16))
+    for squares in [tiles, [window, window]] {
+      is_the_same = run_command("- --layer vine", input: under_windows(squares)) == whole
+      expect whole.exit_code == 0 and is_the_same
+    }
+  })
+}
+
 test "a vine only flowers in good light" with scenarios {
   with_tool(() => {
     longer = cell.replace(`"days": 6`, `"days": 30`)
