@@ -1,5 +1,6 @@
 // Rooms for the tests that take generated inputs.
-import random
+import random { Rng }
+import ./room { Rect }
 import ./scene { Scene }
 
 // Places are on a coarse grid in a room of 160 pixels square, so that things often touch.
@@ -85,4 +86,24 @@ pub fn tiled_pole(route: Route) -> Scene {
     \{"width": 400, "height": 200, "days": 12, "root": [200, 200], "poles": [{poles.join(",")}],
     "openings": [\{"x": 0, "y": 0, "width": 400, "height": 10}]}
     """)
+}
+
+// The same area in tiles of at least 10 pixels each way. Some overlap, and some are given twice.
+pub fn tiles(area: Rect, edit rng: Rng) -> List<Rect> {
+  var done = List<Rect>(), waiting: List<Rect> = [area]
+  while waiting.pop() is some(part) {
+    overlap = 10 * max(rng.between(-9, 3), 0)
+    if part.width() >= 200 and rng.chance(0.7) {
+      x = part.left + 10 * rng.between(10, part.width() / 10 - 10)
+      waiting.extend([Rect { ..part, right: x + overlap }, Rect { ..part, left: x }])
+    } else if part.height() >= 200 and rng.chance(0.8) {
+      y = part.top + 10 * rng.between(10, part.height() / 10 - 10)
+      waiting.extend([Rect { ..part, bottom: y + overlap }, Rect { ..part, top: y }])
+    } else {
+      done.extend(if rng.chance(0.1) { [part, part][..] } else { [part][..] })
+    }
+  }
+
+  rng.shuffle(edit done)
+  done
 }

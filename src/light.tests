@@ -58,3 +58,29 @@ test "with no way round, the lure leads to the crack, and any place beyond it is
   expect light.lure_direction(at(80, 170)) == light.source_direction(at(80, 170))
   expect 0.0 < light.lure(at(200, 170)) < light.lure(at(80, 170)) < light.lure(at(390, 140))
 }
+
+// Each opening is a square of 20 pixels on a coarse grid, with one of three slants.
+type Few = Int where 0 <= it <= 2
+data Pane { column: Few, row: Few, slant: Few, brightness: Few }
+
+test "anywhere, the brightest sunbeam of each slant counts, and no other" (panes: List<Pane>) {
+  room = Room { bounds: Rect.of_pixels(0, 0, 80, 100), walls: [Rect.of_pixels(0, 22, 35, 2)] }
+  suns = [vec2(0.0, 1.0), vec2(0.6, 0.8), vec2(-0.6, 0.8)]
+  openings = panes.map(pane => Opening {
+    area: Rect.of_pixels(20 + 10 * pane.column, 25 * pane.row, 20, 20),
+    sun: suns[pane.slant],
+    brightness: [0.3, 1.0, 4.0][pane.brightness],
+  })
+
+  light = Light(room, openings)
+  for i in 0..64 {
+    point = at(5 + i % 8 * 10, 30 + i / 8 * 9)
+    var expected = light.glow.at(point)
+    for sun in suns {
+      beams = openings.filter(each => each.sun == sun and is_in_sunbeam(point, each, room))
+      expected += 0.6 * (beams.map(each => each.brightness).max() else 0.0)
+    }
+
+    expect light.at(point).is_near(expected, 1e-9)
+  }
+}

@@ -2,6 +2,7 @@
 # Checks how bright the built program draws sunbeams that overlap.
 import json
 import math
+import random
 
 from arrivals import rect
 from replay import SVG, draw, numbers
@@ -38,3 +39,57 @@ for openings in ([WINDOW], [WINDOW, WINDOW], TILES, TILES[::6]):
     drawn = beams({**ROOM, "openings": openings})
     for x in range(253, 347):
         assert math.isclose(opacity_at(drawn, x + 0.25, 300), 0.2), f"at x = {x} under {json.dumps(openings)}"
+
+
+def is_in(area, x, y):
+    return area["x"] <= x <= area["x"] + area["width"] and area["y"] <= y <= area["y"] + area["height"]
+
+
+def distance_back(area, x, y, slant):
+    """How far it is from a point to an area, going against the sun. It's infinite if that misses."""
+    near, far = 0, math.inf
+    sun = (math.sin(math.radians(slant)), math.cos(math.radians(slant)))
+    for at, low, size, speed in zip((x, y), (area["x"], area["y"]), (area["width"], area["height"]), sun):
+        first, second = sorted((at - side) / (speed or 1e-12) for side in (low, low + size))
+        near, far = max(near, first), min(far, second)
+    return near if near < far else math.inf
+
+
+def expected_opacity(scene, x, y):
+    brightest = {}
+    for opening in scene["openings"]:
+        slant = opening["slant"]
+        if distance_back(opening, x, y, slant) < min(distance_back(wall, x, y, slant) for wall in scene["walls"]):
+            brightest[slant] = max(brightest.get(slant, 0), opening["brightness"])
+    return 1 - math.prod(1 - round(0.02 * math.sqrt(brightness), 2) for brightness in brightest.values())
+
+
+def crowded_room(rng):
+    """Openings of two slants touch, overlap and shine through each other, above and below two shelves."""
+    slants = [rng.choice([0, 90, -90, 45, rng.randint(-89, 89)]) for _ in range(2)]
+    openings = [
+        rect(10 * rng.randint(2, 12), rng.choice([0, 10, 20, 70, 80]), rng.choice([10, 20, 33]), rng.choice([10, 20]))
+        | {"slant": rng.choice(slants), "brightness": rng.choice([9, 100, 100, 400])}
+        for _ in range(rng.randint(2, 12))
+    ]
+    walls = [rect(rng.randint(0, 120), y, rng.randint(5, 60), 5) for y in (50, 120)]
+    return {"width": 180, "height": 180, "days": 1, "root": [90, 180], "walls": walls, "openings": openings}
+
+
+lit = 0
+for seed in range(60):
+    rng = random.Random(seed)
+    scene = crowded_room(rng)
+    drawn = beams(scene)
+    for _ in range(150):
+        x, y = rng.uniform(2, 178), rng.uniform(2, 178)
+
+        # Openings and walls are drawn over the beams, and a beam's edge may be a pixel out.
+        around = [(x + dx, y + dy) for dx in (-1.5, 0, 1.5) for dy in (-1.5, 0, 1.5)]
+        if any(is_in(area, *point) for area in scene["openings"] + scene["walls"] for point in around):
+            continue
+        found = opacity_at(drawn, x, y)
+        is_right = any(math.isclose(found, expected_opacity(scene, *point), abs_tol=1e-9) for point in around)
+        assert is_right, f"the opacity is {found:.2f} at {x:.1f}, {y:.1f} in {json.dumps(scene)}"
+        lit += found > 0
+assert lit > 1000, "the rooms have real beams in them"
