@@ -33,6 +33,7 @@
 14. Thickness never changes where or when anything grows, withers or is cut.
 15. Without `--thickness`, or with 100, every picture is byte for byte what it was before that option.
 16. A pruning whose nearest stem is withered removes no living stem.
+17. The vine is the same whether an opening is given whole, in tiles or twice.
 
 ## Other rules that a user would notice
 - The seed holds 1,200 units, and a 5-pixel segment costs 10, with its leaf and later thickening.

@@ -1,7 +1,7 @@
 // Draws the parts of the picture that never move. All lengths are in tenths of a pixel.
 import ./glow { cell_size }
-import ./light { Light, beam_length, crossing }
-import ./room { Point, Rect, Room }
+import ./light { Light }
+import ./room { Point, Rect }
 import ./scene { Opening, Scene }
 import ./support { Pole }
 
@@ -73,32 +73,6 @@ pub fn glow(light: Light) -> Text {
   }
 
   svg + "</g>\n"
-}
-
-pub fn sunbeams(scene: Scene) -> Text {
-  scene.openings.map(opening => sunbeam(opening, scene.room)).join("")
-}
-
-// The beam's outline joins the ends of rays that are a pixel apart, each cut off by the first wall.
-fn sunbeam(opening: Opening, room: Room) -> Text {
-  corner = Point { x: opening.area.left, y: opening.area.top }.pixels()
-  size = Point { x: opening.area.right, y: opening.area.bottom }.pixels() - corner
-  radius = (size.length() / 2.0).ceil()
-  rays = (2.0 * radius).to_int() else panic("an opening is finite")
-
-  var starts = List<Point>(), ends = List<Point>()
-  for ray in 0..rays {
-    across = opening.sun.perpendicular() * (F64(ray) + 0.5 - radius)
-    origin = corner + size / 2.0 + across - opening.sun * radius
-    (entry, exit) = crossing(opening.area, origin, opening.sun) else continue
-    start = origin + opening.sun * ((entry + exit) / 2.0)
-    starts.push(Point.nearest(start))
-    ends.push(Point.nearest(start + opening.sun * beam_length(room, start, opening.sun)))
-  }
-
-  outline = (starts + ends.reversed()).map(point => "{point.x} {point.y}").join(" ")
-  opacity = (0.2 * opening.brightness.sqrt()).to_fixed(2)
-  "<path d='M{outline}Z' fill='#fff0b8' fill-opacity='{opacity}'/>\n"
 }
 
 pub fn walls(scene: Scene) -> Text {

@@ -72,5 +72,17 @@ fn Mouth.seal(self, gap: Int, openings: [Opening]) -> List<Rect> {
 
   // If it can't, it can't touch what sticks out by less than its clearance, either.
   stub = Rect.around(middle, middle).padded(clearance)
-  if opening.area.holds(stub) { row } else { row + [stub] }
+  tiles = openings.filter(each => each.is_like(opening) and each.area.overlaps(stub))
+  if is_covered(stub, tiles) { row } else { row + [stub] }
+}
+
+// Openings lie on whole pixels, so a look at every half pixel finds any gap between them.
+fn is_covered(area: Rect, openings: [Opening]) -> Bool {
+  for y in area.top..=area.bottom by units_per_pixel / 2 {
+    for x in area.left..=area.right by units_per_pixel / 2 {
+      if not openings.any(opening => opening.area.has(Point { x, y })) { return false }
+    }
+  }
+
+  true
 }

@@ -36,11 +36,19 @@ pub fn Light.new(room: Room, openings: [Opening]) -> Light {
 // The light at a point where a stem may be. It's 0 in a sealed room, and 1 beside ordinary
 // daylight.
 pub fn Light.at(self, point: Point) -> F64 {
-  var total = @glow.at(point)
+  // Of the sunbeams that have one slant, only the brightest counts.
+  var beams = List<Opening>()
   for opening in @openings {
-    if is_in_sunbeam(point, opening, @room) { total += beam_strength * opening.brightness }
+    if not is_in_sunbeam(point, opening, @room) { continue }
+    if beams.find_where(beam => beam.sun == opening.sun) is some(same) {
+      beams[same].brightness = max(beams[same].brightness, opening.brightness)
+    } else {
+      beams.push(opening)
+    }
   }
 
+  var total = @glow.at(point)
+  for beam in beams { total += beam_strength * beam.brightness }
   total
 }
 

@@ -1,6 +1,7 @@
 // Puts the picture's layers together as one SVG. Only numbers from the scene go into it, so there's
 // nothing to escape.
 import ./backdrop { frame_width }
+import ./beam_art
 import ./flower_art
 import ./leaf_art
 import ./light { Light }
@@ -60,7 +61,7 @@ fn draw_room(scene: Scene, light: Light) -> Scenery {
     definitions: backdrop.definitions(),
     under: backdrop.far_wall(scene)
       + backdrop.glow(light)
-      + backdrop.sunbeams(scene)
+      + beam_art.draw(scene)
       + backdrop.openings(scene),
     between: backdrop.poles(scene) + backdrop.walls(scene),
     over: backdrop.soil(scene),

@@ -47,6 +47,11 @@ SceneFile is Json
 // `sun` is a unit vector along the sunbeam, and a brightness of 1 is ordinary daylight.
 pub data Opening { area: Rect, sun: Vec, brightness: F64 }
 
+// Openings that are alike may be tiles of one window.
+pub fn Opening.is_like(self, other: Opening) -> Bool {
+  @sun == other.sun and @brightness == other.brightness
+}
+
 pub data Pruning { day: Day, at: Point? }
 
 pub data Scene {

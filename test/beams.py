@@ -55,12 +55,18 @@ def distance_back(area, x, y, slant):
     return near if near < far else math.inf
 
 
-def expected_opacity(scene, x, y):
-    brightest = {}
-    for opening in scene["openings"]:
-        slant = opening["slant"]
-        if distance_back(opening, x, y, slant) < min(distance_back(wall, x, y, slant) for wall in scene["walls"]):
-            brightest[slant] = max(brightest.get(slant, 0), opening["brightness"])
+def beams_over(scene, x, y):
+    """The slant and the brightness of each sunbeam that reaches a point."""
+    return {
+        (opening["slant"], opening["brightness"])
+        for opening in scene["openings"]
+        if distance_back(opening, x, y, opening["slant"])
+        < min(distance_back(wall, x, y, opening["slant"]) for wall in scene["walls"])
+    }
+
+
+def expected_opacity(over):
+    brightest = dict(sorted(over))
     return 1 - math.prod(1 - round(0.02 * math.sqrt(brightness), 2) for brightness in brightest.values())
 
 
@@ -89,7 +95,11 @@ for seed in range(60):
         if any(is_in(area, *point) for area in scene["openings"] + scene["walls"] for point in around):
             continue
         found = opacity_at(drawn, x, y)
-        is_right = any(math.isclose(found, expected_opacity(scene, *point), abs_tol=1e-9) for point in around)
+        nearby = [beams_over(scene, *point) for point in around]
+
+        # Two unlike beams that lie side by side may both stop short of the line between them.
+        nearby.append(set.intersection(*nearby))
+        is_right = any(math.isclose(found, expected_opacity(over), abs_tol=1e-9) for over in nearby)
         assert is_right, f"the opacity is {found:.2f} at {x:.1f}, {y:.1f} in {json.dumps(scene)}"
         lit += found > 0
 assert lit > 1000, "the rooms have real beams in them"
