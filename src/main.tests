@@ -135,6 +135,23 @@ test "a pruning that's far from every stem still cuts one, with a warning" with 
   })
 }
 
+const has_died = "vine: the vine has died\n"
+
+test "a vine that's cut to the ground in a dim room is said to have died" with scenarios {
+  set_time_limit(120s)
+  with_tool(() => {
+    dim = dungeon_pruned(`{"day": 30, "at": [110, 620]}`).replace("-35", `-35, "brightness": 30`)
+    expect run_command("- --out vine.svg", input: dim) == CommandResult { stderr: has_died }
+  })
+}
+
+test "a vine with no opening is said to have died" with scenarios {
+  with_tool(() => {
+    dark = `{"width": 300, "height": 300, "root": [150, 300]}`
+    expect run_command("- --once --out vine.svg", input: dark) == CommandResult { stderr: has_died }
+  })
+}
+
 // A pole leads up to these squares of sky, each with its x, y and side.
 fn under_windows(squares: [(Int, Int, Int)]) -> Text {
   openings = squares.map(
