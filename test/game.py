@@ -1,6 +1,7 @@
 #!/usr/bin/env python3
 # Checks that what's exported for a game shows the very vine of the full time-lapse, whose own rules
 # are checked by picture.py.
+import functools
 import json
 import math
 import xml.etree.ElementTree as xml
@@ -12,10 +13,17 @@ from rooms import TOWER, generated_room, sample
 DUNGEON, WELL = sample("dungeon.json"), sample("well.json")
 
 
+@functools.cache
+def has_died(scene_text):
+    """Whether the whole time-lapse ends with every stem withered or cut off."""
+    return all(min(stem.withered, stem.gone) < math.inf for stem in Picture(json.loads(scene_text)).stems)
+
+
 def export(scene, *options):
-    """Runs the program, which has to warn just when it draws no stem."""
+    """Runs the program, which has to warn just when it draws no stem, and just when the vine dies."""
     svg, messages = draw(scene, *options)
     assert messages.count("no stem to show") == (0 if stem_paths(svg) else 1), (options, messages)
+    assert messages.count("the vine has died") == has_died(json.dumps(scene)), (options, messages)
     return svg
 
 
@@ -127,6 +135,17 @@ def check_cut_to_the_ground():
     assert not stem_paths(export(scene, "--frames", 2)) and stem_paths(export(scene, "--frames", 3))
 
 
+def check_every_ending():
+    """A vine in the dark dies on some day, and one that's cut to the ground on the last day is dead too."""
+    dark = {"width": 200, "height": 150, "root": [100, 150]}
+    endings = [{**dark, "days": days} for days in range(1, 16)]
+    endings += [{**dark, "days": 3, "prunings": [{"day": day, "at": [100, 150]}]} for day in (2, 3)]
+    for scene in endings:
+        for options in (["--once"], ["--day", 1], ["--layer", "behind"], ["--frames", 2, "--thickness", 50]):
+            export(scene, *options)
+    assert [has_died(json.dumps(endings[i])) for i in (0, -3, -2, -1)] == [False, True, False, True]
+
+
 def check_on_the_vine(still):
     """Without the time-lapse to go by: all stems but the first, and all leaves and flowers, are on a stem."""
     starts, ends, ornaments = set(), set(), set()
@@ -186,6 +205,7 @@ def check(scene):
 for scene in [DUNGEON, WELL, TOWER, *map(generated_room, range(20))]:
     check(scene)
 check_cut_to_the_ground()
+check_every_ending()
 
 # The first has every tick, and some twice. The second has the end, where falling leaves are hurried away.
 check_sheet({**DUNGEON, "days": 6, "prunings": [{"day": 4}]}, 100)
