@@ -34,6 +34,8 @@
 15. Without `--thickness`, or with 100, every picture is byte for byte what it was before that option.
 16. A pruning whose nearest stem is withered removes no living stem.
 17. The vine is the same whether an opening is given whole, in tiles or twice.
+18. A run that exits 0 warns "the vine has died" if, and only if, no stem is alive after the last
+    day's prunings.
 
 ## Other rules that a user would notice
 - The seed holds 1,200 units, and a 5-pixel segment costs 10, with its leaf and later thickening.
@@ -64,6 +66,7 @@
   Of two stems that are equally near to a pruning, and both living or both withered, the older is cut.
 - A bud that a cut wakes is a leader, but competes for energy like any other.
 - The seed has one sleeping bud. A pruning that finds no stem, or no bud below it, prints a warning.
+- The seed isn't a stem, so a vine that's cut to the ground on the last day has died, bud or no bud.
 - Prunings on the same day happen in the order that they're listed.
 - A branch starts at the seed or at a fork, so the shaded end of an unforked stem lives while any
   leaf back to that fork is lit.

@@ -8,7 +8,7 @@ import io
 import system
 import ./light { Light }
 import ./picture { Form, Layer, Picture }
-import ./plant { ticks_per_day }
+import ./plant { Plant, ticks_per_day }
 import ./scene
 import ./sheet { FrameCount }
 import ./timeline { rest_days }
@@ -95,8 +95,9 @@ fn holds_scene(path: Path, source: [u8]) -> Bool {
   stat.kind is :file and stat.size > 0 and stat.size == source.size and io.read(path) == source
 }
 
-// This uses no port, so the same scene and options always give the same picture.
-fn render(source: [u8], options: Options) -> (Picture, List<plant.Cut>) uses nothing {
+// Returns the picture, and the warnings about the vine. This uses no port, so the same scene and
+// options always give the same picture.
+fn render(source: [u8], options: Options) -> (Picture, List<Text>) uses nothing {
   // No picture is made unless a stem has grown. The tree's first segment is the seed, which isn't
   // drawn.
   claim if succeeds { picture.draw returned _ }
@@ -107,7 +108,8 @@ fn render(source: [u8], options: Options) -> (Picture, List<plant.Cut>) uses not
   light = Light(setting.room, setting.openings)
   vine = plant.grow(setting, light)
   if vine.tree.size() == 1 { fail Failure.bad_scene("root has no room to grow") }
-  (picture.draw(setting, light, vine, options.layer, form, options.thickness.percent), vine.cuts)
+  drawing = picture.draw(setting, light, vine, options.layer, form, options.thickness.percent)
+  (drawing, warnings_about(vine))
 }
 
 fn run(options: Options) {
@@ -121,8 +123,8 @@ fn run(options: Options) {
     if is_scene { fail Failure.read_failed("--out would overwrite the scene") }
   }
 
-  (drawn, cuts) = render(source, options)
-  for cut in cuts { warn_about(cut) }
+  (drawn, warnings) = render(source, options)
+  for warning in warnings { io.print_error("vine: {warning}") }
   if not drawn.has_stem { io.print_error("vine: no stem to show") }
 
   io.save_or_print(options.out?.path(), add => add(drawn.svg)) catch e {
@@ -130,16 +132,22 @@ fn run(options: Options) {
   }
 }
 
-fn warn_about(cut: plant.Cut) {
-  if cut.is_far_from_its_place {
-    io.print_error("vine: on day {cut.day}, the stem that was cut is far from the pruning's place")
+fn warnings_about(vine: Plant) -> List<Text> {
+  var warnings = List<Text>()
+  for cut in vine.cuts {
+    if cut.is_far_from_its_place {
+      warnings.push("on day {cut.day}, the stem that was cut is far from the pruning's place")
+    }
+
+    if cut.segment is none {
+      warnings.push("on day {cut.day}, there was no living stem to prune")
+    } else if cut.woken is none {
+      warnings.push("on day {cut.day}, no bud slept below the cut, so none woke")
+    }
   }
 
-  if cut.segment is none {
-    io.print_error("vine: on day {cut.day}, there was no living stem to prune")
-  } else if cut.woken is none {
-    io.print_error("vine: on day {cut.day}, no bud slept below the cut, so none woke")
-  }
+  if not vine.tree.has_living_stem() { warnings.push("the vine has died") }
+  warnings
 }
 
 // Prints the message on standard error, with any control characters escaped, and returns the code.

@@ -117,6 +117,7 @@ test "a pruning that wakes nothing is reported" with scenarios {
     expect result.stderr.lines() == [
       "vine: on day 2, no bud slept below the cut, so none woke",
       "vine: on day 3, there was no living stem to prune",
+      "vine: the vine has died",
     ]
   })
 }

@@ -64,6 +64,11 @@ pub fn Tree.size(self) -> Size { @parents.size }
 
 pub fn Tree.is_living(self, id: Id) -> Bool { @withered_at[id] is none and @cut_at[id] is none }
 
+// The seed isn't a stem, even if its bud has yet to grow.
+pub fn Tree.has_living_stem(self) -> Bool {
+  any id in 1..@size() { @is_living(id) }
+}
+
 pub fn Tree.died_at(self, id: Id) -> Tick? { @withered_at[id] else @cut_at[id] }
 
 // How many segments the store could pay for.
