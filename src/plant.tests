@@ -318,6 +318,18 @@ test "a vine that's sealed off from the light withers away" {
   expect plant.tree.size() > 30 and plant.ids().filter(id => plant.tree.is_living(id)) == [seed]
 }
 
+test "the tip that finds the light stays green in it, though it's too short for a leaf" {
+  set_time_limit(120s)
+  setting = scene.parse(
+    `{"width": 600, "height": 400, "root": [300, 400], "days": 60, "seed": 10, `
+      + `"poles": [{"from": [300, 400], "to": [300, 0]}], `
+      + `"openings": [{"x": 0, "y": 0, "width": 600, "height": 10}]}`
+  )
+  plant = grown(setting)
+  expect plant.ids().first_where(id => plant.stems.end(id) == Point { x: 3043, y: 69 }) is some(tip)
+    and plant.tree.is_living(tip)
+}
+
 // A single stem winds up a pole, six segments a day, with a bud on every fifth.
 fn on_a_pole(days: Int, prunings: Str) -> Plant {
   grown(
