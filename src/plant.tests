@@ -441,7 +441,7 @@ test "a vine needs no leader while it's at an opening, but does again if that st
 }
 
 // What follows is a slow, plain model of a day. It has its own copies of the numbers in NOTES.md,
-// and shares no code with the plant's for shade, income or shares.
+// and shares no code with the plant's for shade, withering, income or shares.
 
 fn Plant.is_on_the_vine(self, id: Id) -> Bool {
   @tree.cut_at[id] is none and @tree.withered_at[id] is none
@@ -472,9 +472,44 @@ fn Plant.oldest_below(self, id: Id, count: Int) -> Id {
   at
 }
 
-// Lives a day, and compares it with the model's. Returns true if one bud grew and another had to go
-// without.
-fn Plant.live_a_checked_day(edit self, setting: Scene, light: Light) -> Bool {
+// The first segment of each living branch that's shaded today.
+fn Plant.shaded_branches(self, leaf_light: [(Id, Int)], light: Light) -> List<Id> {
+  leaves = @green_leaves()
+  living = @ids()[1..].filter(id => @is_on_the_vine(id))
+  arms = @ids()[1..].group_by(id => @tree.parents[id])
+
+  // For each segment, the light on the leaves and the tips that are on it or beyond it.
+  var on_leaves = List.filled(@tree.size(), List<Int>()), on_tips = copy on_leaves
+  for (leaf, level) in leaf_light {
+    for id in @stem_below(leaf) { on_leaves[id].push(level) }
+  }
+
+  for tip in living {
+    if arms.get(tip) is some(next) and next.any(id => @is_on_the_vine(id)) { continue }
+    level = plain_light(light, @stems.end(tip), @stems.end(tip).pixels(), leaves)
+    for id in @stem_below(tip) { on_tips[id].push(level) }
+  }
+
+  vines_best = leaf_light.map(((_, level)) => level).max() else 0
+  leading = @tips.filter(tip => tip.shoot.is_leader()).flat_map(tip => @stem_below(tip.shoot.tip))
+  living.filter(id => {
+    best = on_leaves[id].max() else 0
+    (@tree.parents[id] == seed or arms[@tree.parents[id]].size > 1)
+      and best <= 210
+      and 4 * best <= vines_best
+      and not (vines_best > 0 and leading.has(id))
+      and not (on_leaves[id].is_empty() and on_tips[id].any(level => level > 210))
+  })
+}
+
+// Lives a day, and compares it with the model's. `shaded` has the branches that were shaded on each
+// day so far. Returns true if one bud grew and another had to go without.
+fn Plant.live_a_checked_day(
+  edit self,
+  setting: Scene,
+  light: Light,
+  edit shaded: List<List<Id>>,
+) -> Bool {
   var dawn = copy self
   @live_a_day(setting, light)
 
@@ -484,14 +519,15 @@ fn Plant.live_a_checked_day(edit self, setting: Scene, light: Light) -> Bool {
   income = leaf_light.sum(((_, level)) => level) * 9 / 1000
   expect @tree.received == dawn.tree.received + income
 
-  // The plant's own code says which branches wither and which buds stir, but by the model's light.
-  leaders = dawn.tips.filter(tip => tip.shoot.is_leader()).map(tip => tip.shoot.tip)
-  for base in dawn.withering.pass_day(dawn.tree, leaf_light, leaders) {
-    dawn.tree.wither(base, dawn.now)
+  shaded.push(dawn.shaded_branches(leaf_light, light))
+  for base in shaded[shaded.size - 1] {
+    if shaded.last_items(12).count(day => day.has(base)) == 12 { dawn.tree.wither(base, dawn.now) }
   }
 
   expect @tree.withered_at[..dawn.tree.size()] == dawn.tree.withered_at
   dawn.tips = dawn.tips.filter(tip => dawn.is_on_the_vine(tip.shoot.tip))
+
+  // The plant's own code says which buds stir, but by the model's light.
   stirring = dawn.stirring_shoots(setting, light, Canopy(leaves.map(((_, middle)) => middle)))
   dawn.expect_fit_to_stir(stirring)
   rivals = dawn.tips.map(tip => tip.shoot.tip) + stirring.map(shoot => shoot.tip)
@@ -641,9 +677,9 @@ fn Plant.make_a_checked_cut(edit self, pruning: Pruning) {
 // Returns the number of days on which the buds really had to compete.
 fn grow_beside_the_model(setting: Scene) -> Int {
   light = Light(setting.room, setting.openings)
-  var plant = Plant(setting), contested_days = 0
+  var plant = Plant(setting), contested_days = 0, shaded = List<List<Id>>()
   for day in 1..=setting.days {
-    if plant.live_a_checked_day(setting, light) { contested_days += 1 }
+    if plant.live_a_checked_day(setting, light, edit shaded) { contested_days += 1 }
     for pruning in setting.prunings.filter(each => each.day == day) {
       plant.make_a_checked_cut(pruning)
     }
@@ -656,7 +692,7 @@ fn grow_beside_the_model(setting: Scene) -> Int {
 
 const dungeon: [u8] = embed "../scenes/dungeon.json"
 
-test "in the dungeon, each day's income, growth and cuts are the model's" {
+test "in the dungeon, each day's withering, income, growth and cuts are the model's" {
   set_time_limit(120s)
   expect grow_beside_the_model(Scene { ..scene.parse(dungeon), seed: each(1..=3) }) >= 10
 }
@@ -704,7 +740,7 @@ test "at any stage of a twig's decay, a cut that's aimed at either end of a segm
   expect ages.has_all(Set.of([1, 16, 21, 22, 23]))
 }
 
-test "in any room, each day's income, growth and cuts are the model's" (
+test "in any room, each day's withering, income, growth and cuts are the model's" (
   root: Spot,
   features: Features,
   seed_number: Int,
