@@ -31,7 +31,7 @@
 12. Every stem is in exactly one of the layers `behind` and `front`.
 13. Nothing in a sheet spills into another cell.
 14. Thickness never changes where or when anything grows, withers or is cut.
-15. Without `--thickness`, or with 100, every picture is byte for byte what it was before that option.
+15. With `--thickness 100`, every picture is byte for byte what it is without that option.
 16. A pruning whose nearest stem is withered removes no living stem.
 17. The vine is the same whether an opening is given whole, in tiles or twice.
 18. A run that exits 0 warns "the vine has died" if, and only if, no stem is alive after the last
@@ -74,6 +74,9 @@
   most a quarter of what the vine's best leaf gets. A growing leader is spared, unless no leaf has
   any light. Withered stems and their leaves turn brown. The leaves drop, and the stems later
   crumble. A fork is still a fork after one of its arms has died.
+- A branch with no living leaf isn't shaded on a day when any of its tips gets over 21% of daylight,
+  counted as for a bud there. A tip is the end of a living stem, whether it's growing, has stopped or
+  was cut. A twig that's lit in this way still dies with a shaded, leafy branch that it grows from.
 - Widths are worked out 24 times in a run, so the more days it has, the later a young stem thickens.
 - Where `--thickness` would take a stem into a wall or out of the room, the stem thickens as asked
   until it just touches, to the nearest sixth of a day, and no further. That goes for the few

@@ -9,7 +9,7 @@ import ./scene { Day, Pruning, Scene }
 import ./shoot { Origin, Shoot, bud_spacing, soft_ticks, turned, up }
 import ./stems { Stems }
 import ./tree { Id, Tick, Tree, is_beyond, seed, segment_cost }
-import ./withering { Withering }
+import ./withering { Withering, shaded_branches }
 
 // A tip grows by at most one segment in a tick.
 pub const ticks_per_day = 6
@@ -99,7 +99,7 @@ fn Plant.live_a_day(edit self, scene: Scene, light: Light) {
     living.map(leaf => (leaf.segment, @light_on(leaf.segment, @middle_of(leaf), light, canopy)))
   income = leaf_light.sum(((_, level)) => level) * leaf_yield / daylight
   @tree.gather(income)
-  @wither_shaded_branches(leaf_light)
+  @wither_shaded_branches(leaf_light, light, canopy)
   stirring = @stirring_shoots(scene, light, canopy)
   @share_energy(ration(income, @tree.budget()), stirring, light, canopy)
   @spend_allowances(scene, light)
@@ -179,9 +179,10 @@ fn Plant.prune(edit self, pruning: Pruning) {
 
 fn Plant.drop_dead_tips(edit self) { @tips.retain(tip => @tree.is_living(tip.shoot.tip)) }
 
-fn Plant.wither_shaded_branches(edit self, leaf_light: [(Id, Int)]) {
+fn Plant.wither_shaded_branches(edit self, leaf_light: [(Id, Int)], light: Light, canopy: Canopy) {
   leaders = @tips.filter(tip => tip.shoot.is_leader()).map(tip => tip.shoot.tip)
-  for base in @withering.pass_day(@tree, leaf_light, leaders) { @tree.wither(base, @now) }
+  shaded = shaded_branches(@tree, leaf_light, leaders, tip => @light_on_bud(tip, light, canopy))
+  for base in @withering.pass_day(shaded) { @tree.wither(base, @now) }
   @drop_dead_tips()
 }
 

@@ -3,7 +3,7 @@ import ./plant { ticks_per_day }
 import ./tree { Id, Tick, Tree, seed }
 
 // A branch is shaded if its best leaf gets no more than this much light, in thousandths of
-// daylight.
+// daylight. One with no leaf goes by its tips instead.
 const shade_level = 210
 
 // In a room that's dim all over, it also has to get no more than this fraction of what the vine's
@@ -27,31 +27,67 @@ pub type Withering { shaded_days: Map<Id, Int> }
 
 pub fn Withering.new() -> Withering { Withering { shaded_days: Map() } }
 
-// Counts one more day, given the light on each living leaf, and returns the branches whose time is
-// up. The vine feeds the stems that lead to the `favored` segments, as long as it has any light.
-pub fn Withering.pass_day(edit self, tree: Tree, leaves: [(Id, Int)], favored: [Id]) -> List<Id> {
-  var best = List.filled(tree.size(), 0), arms = List.filled(tree.size(), 0)
-  for (id, light) in leaves { best[id] = light }
-  brightest = best.max() else panic("a tree has its seed")
-  for id in favored { best[id] = brightest }
-
-  // A fork stays one when an arm dies, so what's left is still a branch that can wither.
-  for id in reverse 1..tree.size() {
-    parent = tree.parents[id]
-    if tree.is_living(id) { best[parent] = max(best[parent], best[id]) }
-    arms[parent] += 1
-  }
-
+// Counts one more day for these shaded branches, and returns those whose time is up.
+pub fn Withering.pass_day(edit self, shaded: [Id]) -> List<Id> {
   var shaded_days = Map<Id, Int>(), doomed = List<Id>()
-  for id in 1..tree.size() {
-    parent = tree.parents[id]
-    is_branch = tree.is_living(id) and (parent == seed or arms[parent] > 1)
-    if is_branch and best[id] <= shade_level and best[id] * shade_ratio <= brightest {
-      days = (@shaded_days.get(id) else 0) + 1
-      if days < days_to_wither { shaded_days[id] = days } else { doomed.push(id) }
-    }
+  for id in shaded {
+    days = (@shaded_days.get(id) else 0) + 1
+    if days < days_to_wither { shaded_days[id] = days } else { doomed.push(id) }
   }
 
   @shaded_days = shaded_days
   doomed
 }
+
+// The first segment of each branch that's shaded, given the light on each living leaf. The vine
+// feeds the stems that lead to the `favored` segments, as long as it has any light.
+pub fn shaded_branches(
+  tree: Tree,
+  leaves: [(Id, Int)],
+  favored: [Id],
+  light_on_tip: fn(Id) -> Int,
+) -> List<Id> {
+  var best = List.filled(tree.size(), 0), arms = List.filled(tree.size(), 0)
+  var has_leaf = List.filled(tree.size(), false), is_tip = List.filled(tree.size(), true)
+  for (id, light) in leaves {
+    best[id] = light
+    has_leaf[id] = true
+  }
+
+  brightest = best.max() else panic("a tree has its seed")
+  for id in favored { best[id] = brightest }
+
+  var tips = List<Id>()
+  for id in reverse 1..tree.size() {
+    parent = tree.parents[id]
+    arms[parent] += 1
+    if not tree.is_living(id) { continue }
+    best[parent] = max(best[parent], best[id])
+    has_leaf[parent] = has_leaf[parent] or has_leaf[id]
+    is_tip[parent] = false
+    if is_tip[id] { tips.push(id) }
+  }
+
+  // A tip's light counts for the branches that it ends, but only for those that have no leaf.
+  var lit_twigs = Set<Id>()
+  for tip in tips {
+    var id = tip
+    while id != seed and not has_leaf[id] {
+      if is_fork(tree.parents[id], arms) and light_on_tip(tip) > shade_level { lit_twigs.add(id) }
+      id = tree.parents[id]
+    }
+  }
+
+  var shaded = List<Id>()
+  for id in 1..tree.size() {
+    is_branch = tree.is_living(id) and is_fork(tree.parents[id], arms)
+    is_dim = best[id] <= shade_level and best[id] * shade_ratio <= brightest
+    if is_branch and is_dim and not lit_twigs.has(id) { shaded.push(id) }
+  }
+
+  shaded
+}
+
+// Branches start at the seed and at forks. A fork stays one when an arm dies, so what's left is
+// still a branch that can wither.
+fn is_fork(id: Id, arms: [Int]) -> Bool { id == seed or arms[id] > 1 }

@@ -8,13 +8,13 @@ fn forked() -> Tree {
 }
 
 // What has withered by the twelfth day of the same light.
-fn doomed(leaves: [(Id, Int)], favored: [Id] = []) -> List<Id> {
+fn doomed(leaves: [(Id, Int)], favored: [Id] = [], on_tips: Int = 0) -> List<Id> {
   var withering = Withering()
   for _ in 1..12 {
-    expect withering.pass_day(forked(), leaves, favored).is_empty()
+    expect withering.pass_day(shaded_branches(forked(), leaves, favored, _ => on_tips)).is_empty()
   }
 
-  withering.pass_day(forked(), leaves, favored)
+  withering.pass_day(shaded_branches(forked(), leaves, favored, _ => on_tips))
 }
 
 test "a shaded branch withers from its fork, and the stem that feeds a lit one doesn't" {
@@ -31,11 +31,23 @@ test "the leader is fed through a dark passage, but nothing outlasts total darkn
   expect doomed([(4, 0), (5, 0)], favored: [5]) == [1, 2, 3]
 }
 
+test "a branch with no leaf lives if its tip gets over 21% of daylight, whatever the best leaf gets" {
+  expect doomed([(4, 9000)], on_tips: 211).is_empty() and doomed([], on_tips: 211).is_empty()
+  expect doomed([(4, 9000)], on_tips: 210) == [3] and doomed([(4, 30)], on_tips: 210) == [3]
+}
+
+test "a lit tip does nothing for a branch that has a leaf, and doesn't outshine the others" {
+  expect doomed([(4, 900), (3, 0)], on_tips: 900) == [3]
+  expect doomed([(4, 0)], on_tips: 900) == [1, 2]
+  expect doomed([(4, 30)], on_tips: 900).is_empty()
+}
+
 test "one good day starts the count again" {
   var withering = Withering()
   for day in 1..=23 {
-    expect withering.pass_day(forked(), [(4, 900), (5, if day == 12 { 900 } else { 0 })], [])
-      .is_empty()
+    expect withering.pass_day(
+      shaded_branches(forked(), [(4, 900), (5, if day == 12 { 900 } else { 0 })], [], _ => 0)
+    ).is_empty()
   }
 }
 
@@ -44,7 +56,10 @@ fn weathered(take tree: Tree, leaves: [(Id, Int)], cut: Id, cut_day: Int) -> Tre
   var withering = Withering()
   for day in 1..=24 {
     living = leaves.filter(((id, _)) => tree.is_living(id))
-    for base in withering.pass_day(tree, living, []) { tree.wither(base, day) }
+    for base in withering.pass_day(shaded_branches(tree, living, [], _ => 0)) {
+      tree.wither(base, day)
+    }
+
     if day == cut_day { _ = tree.prune(cut, day) }
   }
 

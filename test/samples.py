@@ -7,8 +7,8 @@ import subprocess
 
 SCENES = os.path.join(os.path.dirname(os.path.abspath(__file__)), "..", "scenes")
 SUMS = {
-    "dungeon.json": "f49c15f5bc56a743b1103a9d9553db1106d349fcab9adbadff7480bfeb6096a4",
-    "well.json": "22fddaebf91984e0b08ffcc26c640b473111a70acca75009edffac764e057fc4",
+    "dungeon.json": "f0707d75d8ca3f59d932f13646a4ada3d5e379f77b59094ffa2671961300e47c",
+    "well.json": "3770c05be3ff3e3e897c62e02c8015e84dcf17a8e5c67480449fdc91df7d9a98",
 }
 
 for name, expected in SUMS.items():
