@@ -204,6 +204,7 @@ def check(scene):
 
 for scene in [DUNGEON, WELL, TOWER, *map(generated_room, range(20))]:
     check(scene)
+check_samples()
 check_cut_to_the_ground()
 check_every_ending()
 
