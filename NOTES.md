@@ -4,10 +4,6 @@
 - Should two long poles that meet at a corner be one support too? The ticket asks for poles that meet
   end to end to be one, and for a scene without the fault to keep its picture. A vine already got
   round such a corner, so those two stay apart, and their pictures are kept. README.md has the limits.
-- Should a thick stem be allowed to lie over a wall, as a leaf may? The ticket for `--thickness` asks
-  for every stem to be P percent as wide, but a stem can grow 5 pixels from a wall, so one that's
-  over 10 pixels wide could reach into it, or right through a thin one. Rule 3 was kept: just those
-  stems are drawn narrower than P asks, as the trunk is where it leaves a floor.
 
 ## Rules that must always hold
 1. Growth never spends more whole units of energy than the plant has stored.
