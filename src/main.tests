@@ -29,7 +29,28 @@ test "each kind of failure has its exit code" with scenarios {
 
     expect run_command("x")
       == CommandResult { exit_code: 2, stderr: "vine: \"x\": no such file or folder\n" }
-    expect run_command("cell.json -o nowhere/cell.svg").exit_code == 3
+    expect run_command("cell.json -o nowhere/cell.svg") == CommandResult {
+      exit_code: 3,
+      stderr: "vine: \"nowhere/cell.svg\": no such file or folder\n",
+    }
+
+    expect read_file("nowhere/cell.svg") is none and read_file("cell.json") == cell
+  })
+}
+
+test "a scene whose parts don't fit together is refused, and nothing is written" with scenarios {
+  with_tool(() => {
+    overlapping = cell.replace(`"x": 120, "y": 0, "width": 40`, `"x": 81, "y": 51, "width": 10`)
+    late = cell.replace(`"days"`, `"prunings": [{"day": 7}], "days"`)
+    for (text, message) in [
+      (overlapping, "openings[0] overlaps walls[0]"),
+      (late, "prunings[0] is after the last day, which is 6"),
+    ] {
+      write_file("room.json", text)
+      expect run_command("room.json --out vine.svg")
+        == CommandResult { exit_code: 1, stderr: "vine: {message}\n" }
+      expect read_file("vine.svg") is none and read_file("room.json") == text
+    }
   })
 }
 
