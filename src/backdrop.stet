@@ -1,7 +1,7 @@
 // Draws the parts of the picture that never move. All lengths are in tenths of a pixel.
 import ./glow { cell_size }
 import ./light { Light }
-import ./room { Point, Rect }
+import ./room { Rect }
 import ./scene { Opening, Scene }
 import ./support { Pole }
 
@@ -115,8 +115,6 @@ fn opening_shape(opening: Opening, bounds: Rect) -> Text {
 pub fn poles(scene: Scene) -> Text { scene.poles.map(pole => pole_shape(pole)).join("") }
 
 fn pole_shape(pole: Pole) -> Text {
-  foot = Point.nearest(pole.foot)
-  top = Point.nearest(pole.foot + pole.axis * pole.length)
-  line = "d='M{foot.x} {foot.y}L{top.x} {top.y}' stroke-linecap='round'"
+  line = "d='M{pole.from.x} {pole.from.y}L{pole.to.x} {pole.to.y}' stroke-linecap='round'"
   "<path {line} stroke='#5a3d26' stroke-width='70'/><path {line} stroke='#96704a' stroke-width='36'/>\n"
 }

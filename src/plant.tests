@@ -169,8 +169,9 @@ fn Plant.first_shoot(self) -> List<Id> {
 
 fn distance_to_a_pole(setting: Scene, position: Vec) -> F64 {
   distances = setting.poles.map(pole => {
-    along = (position - pole.foot).dot(pole.axis).clamp(0.0, pole.length)
-    (pole.foot + pole.axis * along - position).length()
+    (foot, span) = (pole.from.pixels(), pole.to.pixels() - pole.from.pixels())
+    part = ((position - foot).dot(span) / span.length_squared()).clamp(0.0, 1.0)
+    (foot + span * part - position).length()
   })
 
   distances.min() else panic("there's a pole")

@@ -81,7 +81,7 @@ pub fn parse(source: [u8]) -> Scene {
   root = planting_spot(room, to_point(file.root))
     else fail InvalidScene { message: "root is inside a wall, or has no room to grow" }
 
-  poles = file.poles.map(entry => Pole.between(to_point(entry.from), to_point(entry.to)))
+  poles = file.poles.map(entry => Pole { from: to_point(entry.from), to: to_point(entry.to) })
   Scene {
     room,
     root,

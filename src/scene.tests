@@ -14,7 +14,7 @@ test "a whole scene is read" {
   )
   expect scene.root == Point { x: 200, y: 500 } and scene.days == 9
   expect scene.room.walls == [Rect { left: 500, top: 0, right: 600, bottom: 600 }]
-  expect scene.poles == [Pole { foot: vec2(30.0, 100.0), axis: vec2(0.0, -1.0), length: 80 }]
+  expect scene.poles == [Pole { from: Point { x: 300, y: 1000 }, to: Point { x: 300, y: 200 } }]
   expect scene.openings
     == [Opening { area: Rect.of_pixels(60, 0, 40, 10), sun: vec2(0.0, 1.0), brightness: 0.5 }]
   expect scene.prunings == [Pruning { day: 9, at: Point { x: 30, y: 40 } }]

@@ -11,16 +11,21 @@ const slightest_corner = 5.0
 // corners, and the steps in a slanting line of tiny pieces.
 const smoothing = 8.0
 
-// `axis` is a unit vector along the pole.
-pub data Pole { foot: Vec, axis: Vec, length: F64 }
+// One straight pole, by the exact ends that the scene gives it.
+pub data Pole { from: Point, to: Point }
 
-pub fn Pole.between(from: Point, to: Point) -> Pole {
-  span = to.pixels() - from.pixels()
-  Pole { foot: from.pixels(), axis: span / span.length(), length: span.length() }
-}
+fn Pole.reversed(self) -> Pole { Pole { from: @to, to: @from } }
 
-// `start` is how far along its support the pole begins.
-data Piece { pole: Pole, start: F64 }
+fn Pole.span(self) -> Vec { @to.pixels() - @from.pixels() }
+
+fn Pole.length(self) -> F64 { @span().length() }
+
+// A unit vector along the pole.
+fn Pole.axis(self) -> Vec { @span() / @length() }
+
+// A pole's place in its support, which begins `start` along that. Every tip measures against every
+// piece, so the pole's foot, axis and length are worked out just once.
+data Piece { foot: Vec, axis: Vec, length: F64, start: F64 }
 
 pub type Support { pieces: List<Piece>, pub readonly length: F64 }
 
@@ -30,8 +35,14 @@ pub fn Support.new(poles: [Pole]) -> Support {
 
   var pieces = List<Piece>(), length = 0.0
   for pole in poles {
-    pieces.push(Piece { pole, start: length })
-    length += pole.length
+    pieces.push(Piece {
+      foot: pole.from.pixels(),
+      axis: pole.axis(),
+      length: pole.length(),
+      start: length,
+    })
+
+    length += pole.length()
   }
 
   Support { pieces, length }
@@ -44,12 +55,12 @@ fn Support.piece_at(self, along: F64) -> Piece {
 // Beyond either end, this goes straight on.
 pub fn Support.point_at(self, along: F64) -> Vec {
   piece = @piece_at(along)
-  piece.pole.foot + piece.pole.axis * (along - piece.start)
+  piece.foot + piece.axis * (along - piece.start)
 }
 
 // A unit vector along the support.
 pub fn Support.axis_at(self, along: F64) -> Vec {
-  own = @piece_at(along).pole.axis
+  own = @piece_at(along).axis
   if @pieces.size == 1 { return own }
   (@point_at(along + smoothing) - @point_at(along - smoothing)).normalize() else own
 }
@@ -58,9 +69,9 @@ pub fn Support.axis_at(self, along: F64) -> Vec {
 pub fn Support.nearest_along(self, position: Vec) -> F64 {
   var nearest = 0.0, least = F64.infinity()
   for piece in @pieces {
-    offset = position - piece.pole.foot
-    along = offset.dot(piece.pole.axis).clamp(0.0, piece.pole.length)
-    squared_distance = (offset - piece.pole.axis * along).length_squared()
+    offset = position - piece.foot
+    along = offset.dot(piece.axis).clamp(0.0, piece.length)
+    squared_distance = (offset - piece.axis * along).length_squared()
     if squared_distance < least {
       least = squared_distance
       nearest = piece.start + along
@@ -70,58 +81,46 @@ pub fn Support.nearest_along(self, position: Vec) -> F64 {
   nearest
 }
 
-// One way along a pole, by its exact ends.
-data Link { from: Point, to: Point }
-
-fn Link.of(pole: Pole) -> Link {
-  Link { from: Point.nearest(pole.foot), to: Point.nearest(pole.foot + pole.axis * pole.length) }
-}
-
-fn Link.reversed(self) -> Link { Link { from: @to, to: @from } }
-
-fn Link.pole(self) -> Pole { Pole.between(@from, @to) }
-
 fn is_corner(a: Pole, b: Pole) -> Bool {
-  min(a.length, b.length) > longest_piece
-    and a.axis.dot(b.axis) < slightest_corner.to_radians().cos()
+  min(a.length(), b.length()) > longest_piece
+    and a.axis().dot(b.axis()) < slightest_corner.to_radians().cos()
 }
 
-// The links that leave each place where a pole ends.
-type Joints { leaving: Map<Point, List<Link>> }
+// The poles that leave each place where one ends. Each pole is here in both directions.
+type Joints { leaving: Map<Point, List<Pole>> }
 
-fn Joints.straightest_after(self, link: Link) -> Link? {
-  axis = link.pole().axis
-  others = @leaving[link.to].filter(other => other != link.reversed())
-  others.max_by(other => other.pole().axis.dot(axis))
+fn Joints.straightest_after(self, pole: Pole) -> Pole? {
+  axis = pole.axis()
+  others = @leaving[pole.to].filter(other => other != pole.reversed())
+  others.max_by(other => other.axis().dot(axis))
 }
 
-// The link that's joined to the end of this one. Where more than two poles meet, a pair is joined
-// if each is the straightest way on from the other.
-fn Joints.next(self, link: Link) -> Link? {
-  onward = try @straightest_after(link)
-  if is_corner(link.pole(), onward.pole()) { return none }
-  if @straightest_after(onward.reversed()) == link.reversed() { onward } else { none }
+// The pole that's joined to the end of this one. Where more than two meet, a pair is joined if each
+// is the straightest way on from the other.
+fn Joints.next(self, pole: Pole) -> Pole? {
+  onward = try @straightest_after(pole)
+  if is_corner(pole, onward) { return none }
+  if @straightest_after(onward.reversed()) == pole.reversed() { onward } else { none }
 }
 
 // `first` and all that's joined on after it, going at most once around a ring.
-fn Joints.run_from(self, first: Link) -> List<Link> {
-  var run: List<Link> = [first]
-  while @next(run[run.size - 1]) is some(link) and link != first { run.push(link) }
+fn Joints.run_from(self, first: Pole) -> List<Pole> {
+  var run: List<Pole> = [first]
+  while @next(run[run.size - 1]) is some(pole) and pole != first { run.push(pole) }
   run
 }
 
 // Poles that are joined make the same supports in whatever order and direction they're given.
 pub fn join(poles: [Pole]) -> List<Frozen<Support>> {
-  given = poles.map(pole => Link.of(pole))
-  links = Set.of(given + given.map(link => link.reversed()))
+  both_ways = Set.of(poles + poles.map(pole => pole.reversed()))
     .into_list()
-    .sorted_by(link => (-link.from.y, link.from.x, link.to.y, link.to.x))
-  joints = Joints { leaving: links.group_by(link => link.from) }
+    .sorted_by(pole => (-pole.from.y, pole.from.x, pole.to.y, pole.to.x))
+  joints = Joints { leaving: both_ways.group_by(pole => pole.from) }
 
-  var runs = List<List<Link>>(), joined = Set<Link>()
-  for link in links {
-    if joined.has(link) or joints.next(link) is none { continue }
-    back = joints.run_from(link.reversed())
+  var runs = List<List<Pole>>(), joined = Set<Pole>()
+  for pole in both_ways {
+    if joined.has(pole) or joints.next(pole) is none { continue }
+    back = joints.run_from(pole.reversed())
     run = joints.run_from(back[back.size - 1].reversed())
     joined.extend(run + run.map(each => each.reversed()))
 
@@ -131,6 +130,6 @@ pub fn join(poles: [Pole]) -> List<Frozen<Support>> {
     runs.extend(if is_ring { [run[..run.size / 2], run[run.size / 2..]] } else { [run] })
   }
 
-  lone = poles.filter(pole => not joined.has(Link.of(pole))).map(pole => Support([pole]))
-  (lone + runs.map(run => Support(run.map(link => link.pole())))).map(each => Frozen.of(each))
+  lone = poles.filter(pole => not joined.has(pole)).map(pole => Support([pole]))
+  (lone + runs.map(run => Support(run))).map(each => Frozen.of(each))
 }

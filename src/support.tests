@@ -1,10 +1,9 @@
 import vectors { vec2 }
 
-type Place = (Int, Int)
-
-fn end_to_end(places: [Place]) -> List<Pole> {
+// Poles from each of these places, in pixels, to the next.
+pub fn end_to_end(places: [(Int, Int)]) -> List<Pole> {
   points = places.map(((x, y)) => Point { x: 10 * x, y: 10 * y })
-  List.filled_by(points.size - 1, i => Pole.between(points[i], points[i + 1]))
+  List.filled_by(points.size - 1, i => Pole { from: points[i], to: points[i + 1] })
 }
 
 fn lengths(poles: [Pole]) -> List<F64> { join(poles).map(each => each.length.round()) }
@@ -44,13 +43,17 @@ test "any poles are all in supports, which have no gaps and nothing else" (rods:
     .filter(rod => rod.from != rod.to)
     .flat_map(rod => end_to_end([rod.from, rod.to].map(((x, y)) => (15 * x, 15 * y))))
 
-  var found = List<Link>()
+  var found = List<Pole>()
   for each in join(poles) {
-    links = each.pieces.map(piece => Link.of(piece.pole))
-    for i in 1..links.size { expect links[i].from == links[i - 1].to }
-    expect Set.of(links).size == links.size
-    found.extend(links + links.map(link => link.reversed()))
+    run = each.pieces.map(piece => Pole {
+      from: Point.nearest(piece.foot),
+      to: Point.nearest(piece.foot + piece.axis * piece.length),
+    })
+
+    for i in 1..run.size { expect run[i].from == run[i - 1].to }
+    expect Set.of(run).size == run.size
+    found.extend(run + run.map(pole => pole.reversed()))
   }
 
-  expect Set.of(found) == Set.of(poles.flat_map(pole => [Link.of(pole), Link.of(pole).reversed()]))
+  expect Set.of(found) == Set.of(poles.flat_map(pole => [pole, pole.reversed()]))
 }

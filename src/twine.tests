@@ -1,16 +1,14 @@
 import ./room { Rect }
-import ./support { Pole }
+import ./support { end_to_end }
 
 const hall = Room { bounds: Rect.of_pixels(0, 0, 300, 200), walls: [] }
 const up = vec2(0.0, -1.0)
 
-fn lone(foot: Vec, axis: Vec, length: F64) -> Frozen<Support> {
-  Frozen.of(Support([Pole { foot, axis, length }]))
-}
+fn through(places: [(Int, Int)]) -> Frozen<Support> { Frozen.of(Support(end_to_end(places))) }
 
-fn upright() -> Frozen<Support> { lone(vec2(100.0, 200.0), up, 100) }
+fn upright() -> Frozen<Support> { through([(100, 200), (100, 100)]) }
 
-fn crossbar() -> Frozen<Support> { lone(vec2(50.0, 150.0), vec2(1.0, 0.0), 200) }
+fn crossbar() -> Frozen<Support> { through([(50, 150), (250, 150)]) }
 
 test "a tip only grips a pole that it touches, but finds one further off" {
   expect grip(none, [upright()], hall, vec2(108.0, 190.0), up) is some(twine)
@@ -53,11 +51,7 @@ test "a tip finds a pole that lies against a wall" {
 }
 
 test "a place that's further on around a bend has passed the tip's, though it lies behind it" {
-  hook = Frozen.of(Support([
-    Pole { foot: vec2(100.0, 200.0), axis: up, length: 100 },
-    Pole { foot: vec2(100.0, 100.0), axis: vec2(1.0, 0.0), length: 30 },
-    Pole { foot: vec2(130.0, 100.0), axis: -up, length: 100 },
-  ]))
+  hook = through([(100, 200), (100, 100), (130, 100), (130, 200)])
   twine = grip(none, [hook], hall, vec2(100.0, 150.0), up) else panic("it's touching")
   expect twine.is_passed_by(vec2(130.0, 180.0)) and twine.is_passed_by(vec2(105.0, 149.0))
   expect not twine.is_passed_by(vec2(100.0, 180.0)) and not twine.is_passed_by(vec2(105.0, 151.0))
