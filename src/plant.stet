@@ -44,7 +44,7 @@ pub type Plant {
   pub readonly now: Tick = 0,
   pub readonly arrivals: List<Id> = [],  // the segments at which shoots reached an opening
   pub readonly cuts: List<Cut> = [],
-  spans: List<Int> = [0],  // for each segment, how many lie between it and the last support
+  spans: List<Int> = [0],  // for each segment, how many lie between it and the last hold
   tips: List<Tip>,
   withering: Withering,
   rng: Rng,
@@ -327,7 +327,7 @@ fn Plant.stirring_shoots(edit self, scene: Scene, light: Light, canopy: Canopy) 
   shoots
 }
 
-// A good place to lead from is near an opening, and on or near a support.
+// A good place to lead from is near an opening, and on or near something that holds the stem.
 fn Plant.promise(self, id: Id, light: Light) -> F64 {
   light.lure(@stems.end(id)) / (1.0 + F64(@spans[id]) / 50.0)
 }

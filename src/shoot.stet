@@ -1,6 +1,6 @@
-// How one growing tip behaves: it heads for the light, circles in search of support, and droops if
-// it finds none. A shoot only proposes where to go. The plant pays for each step, and the stems
-// refuse any that would touch a wall.
+// How one growing tip behaves: it heads for the light, circles in search of a support or a
+// wall to hold it, and droops if it finds none. A shoot only proposes where to go. The plant pays
+// for each step, and the stems refuse any that would touch a wall.
 import math { tau }
 import random { Rng }
 import vectors { vec2 }
@@ -10,12 +10,12 @@ import ./scene { Scene }
 import ./stems { Stems, segment_length }
 import ./support { Support }
 import ./tree { Id, Tick }
-import ./twine { Twine, grip, is_touching, way_to_pole }
+import ./twine { Twine, grip, is_touching, way_to_support }
 
 // Every so many segments along a shoot, there's a leaf with a sleeping bud beside it.
 pub const bud_spacing = 5
 
-// A segment can bend for this many ticks, unless its shoot finds support first.
+// A segment can bend for this many ticks, unless something holds its shoot first.
 pub const soft_ticks = 26
 
 // The last few segments sweep the tip from side to side, each by up to this many radians.
@@ -26,8 +26,8 @@ const ticks_per_circle = 11.0
 // How far a soft segment gives in a tick, in radians for each pixel of leverage that it bears.
 const sag_rate = 1.1e-5
 
-// In segments since the last support: where a tip starts to tire, where it only hangs, and where it
-// gives up.
+// In segments since a shoot was last held: where a tip starts to tire, where it only hangs, and
+// where it gives up.
 const tiring_span = 10
 const hanging_span = 23
 const longest_span = 42
@@ -47,18 +47,18 @@ data Joint { id: Id, heading: Vec, born: Tick }
 pub type Shoot {
   pub readonly tip: Id,
   pub readonly length: Int = 0,  // in segments
-  pub readonly span: Int,        // the segments since its last support
+  pub readonly span: Int,        // the segments since a support or a wall last held it
   full_length: Int?,             // A side shoot stops at this length, but a leader has none.
   best_lure: F64 = 0.0,
-  detour: Int = 0,  // the segments since it was on a pole or at its best lure
+  detour: Int = 0,  // the segments since it was on a support or at its best lure
   heading: Vec,
   wander: F64 = 0.0,       // how sharply it's veering, in radians for each segment
   soft: List<Joint> = [],  // from the oldest to the tip
   twine: Twine? = none,
-  used_poles: List<Frozen<Support>> = [],  // those that it has let go of by itself
-  lost_grips: List<Twine> = [],            // the places where it has come off a pole
-  phase: F64,                              // where the tip is in its circle
-  swing: F64 = 0.0,                        // how far the circling has turned the tip, in radians
+  used_supports: List<Frozen<Support>> = [],  // those that it has let go of by itself
+  lost_grips: List<Twine> = [],               // the places where it has come off a support
+  phase: F64,                                 // where the tip is in its circle
+  swing: F64 = 0.0,                           // how far the circling has turned the tip, in radians
 }
 
 // A place where the next segment could end.
@@ -67,7 +67,7 @@ pub type StepKind = ahead | turned_aside | twining(Twine)
 
 pub fn Step.is_behind_pole(self) -> Bool { @kind is :twining(twine) and twine.is_behind() }
 
-// Where a shoot starts. It carries on the unsupported span of the stem that it grows from.
+// Where a shoot starts. It carries on the span of the stem that it grows from.
 pub data Origin { bud: Id, position: Vec, heading: Vec, span: Int }
 
 // A leader is a shoot that goes on for as long as it can.
@@ -81,11 +81,11 @@ pub fn Shoot.leader(origin: Origin, edit rng: Rng) -> Shoot {
   }
 }
 
-// A side shoot is short, and turns away from the pole that its parent is on.
-pub fn Shoot.side(origin: Origin, poles: [Frozen<Support>], room: Room, edit rng: Rng) -> Shoot {
+// A side shoot is short, and turns away from the support that its parent is on.
+pub fn Shoot.side(origin: Origin, supports: [Frozen<Support>], room: Room, edit rng: Rng) -> Shoot {
   var shoot = Shoot.leader(origin, edit rng)
   shoot.full_length = bud_spacing * rng.between(2, 7) + 2
-  shoot.used_poles = poles.filter(pole => is_touching(pole, room, origin.position))
+  shoot.used_supports = supports.filter(support => is_touching(support, room, origin.position))
   shoot
 }
 
@@ -150,10 +150,10 @@ fn Shoot.stiffen(edit self) {
   @swing = 0.0
 }
 
-// Where the tip would like to go, by the light, its own weight and the support that it has found.
+// Where the tip would like to go, by the light, its own weight and any hold that it has found.
 // The longer the answer, the more sharply it turns.
-fn Shoot.pull(self, end: Point, toward_light: Vec, room: Room, poles: [Frozen<Support>]) -> Vec {
-  if way_to_pole(poles, room, end.pixels(), toward_light) is some(way) { return way * 2.2 }
+fn Shoot.pull(self, end: Point, toward_light: Vec, room: Room, supports: [Frozen<Support>]) -> Vec {
+  if way_to_support(supports, room, end.pixels(), toward_light) is some(way) { return way * 2.2 }
 
   // A side shoot arches out first, or it would only run along the wall beside its parent.
   may_cling = @is_leader() or @length > hanging_span
@@ -180,21 +180,21 @@ fn Shoot.way_along_wall(self, way_to_wall: Vec, toward_light: Vec) -> Vec? {
     return along * along.dot(toward_light + up * 0.3).sign()
   }
 
-  // One that has fallen back to the floor runs on in search of support, instead of trying the same
+  // One that has fallen back to the floor runs on in search of a hold, instead of trying the same
   // spot again.
   if is_floor and @detour > 5 { along * along.dot(@heading).sign() } else { none }
 }
 
-// A tip that a wall pushes off its pole may take hold again further on. But it never goes back, or
-// it would tie itself in knots.
-fn Shoot.may_take(self, pole: Frozen<Support>, position: Vec) -> Bool {
-  @twine?.pole != pole
-    and not @used_poles.has(pole)
-    and @lost_grips.all(lost => lost.pole != pole or lost.is_passed_by(position))
+// A tip that a wall pushes off its support may take hold again further on. But it never goes back,
+// or it would tie itself in knots.
+fn Shoot.may_take(self, support: Frozen<Support>, position: Vec) -> Bool {
+  @twine?.support != support
+    and not @used_supports.has(support)
+    and @lost_grips.all(lost => lost.support != support or lost.is_passed_by(position))
 }
 
-// The steps that the tip would take from `end`, best first: on around its pole, straight ahead, or
-// turned aside because a wall is in the way.
+// The steps that the tip would take from `end`, best first: on around its support, straight ahead,
+// or turned aside because a wall is in the way.
 pub fn Shoot.options(
   edit self,
   end: Point,
@@ -203,11 +203,11 @@ pub fn Shoot.options(
   edit rng: Rng,
 ) -> List<Step> {
   toward_light = light.lure_direction(end)
-  poles = scene.supports.filter(pole => @may_take(pole, end.pixels()))
+  supports = scene.supports.filter(support => @may_take(support, end.pixels()))
   var steps = List<Step>()
-  held = grip(@twine, poles, scene.room, end.pixels(), toward_light)
+  held = grip(@twine, supports, scene.room, end.pixels(), toward_light)
   onward = held?.next(end.pixels(), toward_light)
-  if @twine is some(had) and onward?.pole != had.pole { @used_poles.push(had.pole) }
+  if @twine is some(had) and onward?.support != had.support { @used_supports.push(had.support) }
   if onward is some(twine) {
     way = (twine.position() - end.pixels()).normalize() else panic("it's at least a segment away")
     steps.push(Step { ..step_from(end, way, :twining(twine)), heading: twine.course() })
@@ -215,7 +215,7 @@ pub fn Shoot.options(
 
   @wander = 0.7 * @wander + 0.16 * (rng.float() - 0.5)
   steered =
-    (@heading + @pull(end, toward_light, scene.room, poles) * 0.14).normalize() else @heading
+    (@heading + @pull(end, toward_light, scene.room, supports) * 0.14).normalize() else @heading
   ahead = turned(steered, @wander + @swing)
   steps.push(step_from(end, ahead, :ahead))
 

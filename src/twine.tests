@@ -14,8 +14,8 @@ test "a tip only grips a pole that it touches, but finds one further off" {
   expect grip(none, [upright()], hall, vec2(108.0, 190.0), up) is some(twine)
     and twine.course() == up
   expect grip(none, [upright()], hall, vec2(120.0, 190.0), up) is none
-  expect way_to_pole([upright()], hall, vec2(120.0, 190.0), up) is some(way) and way.x < 0.0
-  expect way_to_pole([upright()], hall, vec2(150.0, 190.0), up) is none
+  expect way_to_support([upright()], hall, vec2(120.0, 190.0), up) is some(way) and way.x < 0.0
+  expect way_to_support([upright()], hall, vec2(150.0, 190.0), up) is none
 }
 
 test "the helix passes behind and in front by turns, and stops at the top" {
@@ -32,22 +32,23 @@ test "the helix passes behind and in front by turns, and stops at the top" {
 
 test "a tip changes to a pole that leads to the light, and lets go of one that leads away" {
   held = grip(none, [upright()], hall, vec2(100.0, 150.0), up) else panic("it's touching")
-  expect grip(held, [upright(), crossbar()], hall, held.position(), up)?.pole == upright()
-  expect grip(held, [upright(), crossbar()], hall, held.position(), vec2(1.0, 0.0))?.pole
+  expect grip(held, [upright(), crossbar()], hall, held.position(), up)?.support == upright()
+  expect grip(held, [upright(), crossbar()], hall, held.position(), vec2(1.0, 0.0))?.support
     == crossbar()
   expect held.next(held.position(), -up) is none
 }
 
 test "a tip isn't drawn to a pole where that runs into a shelf" {
   room = Room { ..hall, walls: [Rect.of_pixels(0, 140, 200, 10)] }
-  expect way_to_pole([upright()], room, vec2(105.0, 180.0), up) is not none
-  expect way_to_pole([upright()], room, vec2(105.0, 156.0), up) is none
+  expect way_to_support([upright()], room, vec2(105.0, 180.0), up) is not none
+  expect way_to_support([upright()], room, vec2(105.0, 156.0), up) is none
   expect grip(none, [upright()], room, vec2(105.0, 156.0), up) is none
 }
 
 test "a tip finds a pole that lies against a wall" {
   room = Room { ..hall, walls: [Rect.of_pixels(90, 0, 10, 200)] }
-  expect way_to_pole([upright()], room, vec2(105.0 + F64(each(0..30)) * 1.1, 180.0), up) is not none
+  expect way_to_support([upright()], room, vec2(105.0 + F64(each(0..30)) * 1.1, 180.0), up)
+    is not none
 }
 
 test "a place that's further on around a bend has passed the tip's, though it lies behind it" {
