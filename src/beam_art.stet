@@ -1,5 +1,4 @@
 // Draws the sunbeams. Where those of one slant overlap, only the brightest shows.
-import ./light { beam_length, crossing }
 import ./room { Point, Rect, Room, Vec, units_per_pixel }
 import ./scene { Opening, Scene }
 
@@ -34,10 +33,10 @@ fn sunbeam(opening: Opening, room: Room) -> Text {
   for ray in 0..rays {
     across = opening.sun.perpendicular() * (F64(ray) + 0.5 - radius)
     origin = corner + size / 2.0 + across - opening.sun * radius
-    (entry, exit) = crossing(opening.area, origin, opening.sun) else continue
+    (entry, exit) = opening.area.crossing(origin, opening.sun) else continue
     start = origin + opening.sun * ((entry + exit) / 2.0)
     starts.push(Point.nearest(start))
-    ends.push(Point.nearest(start + opening.sun * beam_length(room, start, opening.sun)))
+    ends.push(Point.nearest(start + opening.sun * room.distance_to_wall(start, opening.sun)))
   }
 
   outline = (starts + ends.reversed()).map(point => "{point.x} {point.y}").join(" ")
@@ -70,9 +69,9 @@ fn cast_rays(openings: [Opening], room: Room) -> List<Ray> {
   List.filled_by(2 * radius, ray => {
     origin = corner + sun.perpendicular() * (F64(ray - radius) + 0.5) - sun * F64(radius)
     stretches = openings.filter_map(opening => {
-      (entry, exit) = try crossing(opening.area, origin, sun)
+      (entry, exit) = try opening.area.crossing(origin, sun)
       from = (entry + exit) / 2.0
-      some(Stretch { opening, from, to: from + beam_length(room, origin + sun * from, sun) })
+      some(Stretch { opening, from, to: from + room.distance_to_wall(origin + sun * from, sun) })
     })
 
     Ray { origin, stretches: stretches.sorted_by(stretch => stretch.from) }

@@ -1,7 +1,7 @@
 // Draws the leaves as they unfold and ride on their stems. All lengths are in tenths of a pixel.
 import vectors { vec2 }
 import ./canopy { Leaf }
-import ./light { Light, beam_length }
+import ./light { Light }
 import ./plant { Plant, ticks_per_day }
 import ./room { Point, units_per_pixel }
 import ./timeline { Key, Timeline, go_on, last, stages }
@@ -95,7 +95,7 @@ fn falling_tick(leaf: Leaf, plant: Plant) -> Tick? {
 // Adds the leaf's flutter down to whatever is below it. Returns the tick at which it lands.
 fn fall(edit places: List<Key>, leaf: Leaf, start: Tick, plant: Plant) -> Tick {
   top = plant.stems.end(leaf.segment).pixels()
-  drop = beam_length(plant.stems.room, top, vec2(0.0, 1.0))
+  drop = plant.stems.room.distance_to_wall(top, vec2(0.0, 1.0))
   ticks = (drop / falling_speed).ceil().to_int() else panic("a room is finite")
   places.push((start, last(places)))
   for tick in 1..=ticks {

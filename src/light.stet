@@ -5,7 +5,7 @@
 // sky, though a tip prefers the part of it that has come through no crack.
 import ./cracks
 import ./glow { Glow }
-import ./room { Point, Rect, Room, Vec, to_pixels }
+import ./room { Point, Rect, Room, Vec }
 import ./scene { Opening }
 
 // What a sunbeam adds, as a part of its opening's brightness.
@@ -55,13 +55,13 @@ pub fn Light.at(self, point: Point) -> F64 {
 fn is_in_sunbeam(point: Point, opening: Opening, room: Room) -> Bool {
   start = point.pixels()
   back = -opening.sun
-  (to_opening, _) = crossing(opening.area, start, back) else return false
+  (to_opening, _) = opening.area.crossing(start, back) else return false
 
   // Every leaf asks this every day, so most walls are ruled out by a quicker test first.
   near_ray = Rect.around(point, Point.nearest(start + back * to_opening)).padded(1)
   not room.walls.any(
     wall => wall.overlaps(near_ray)
-      and crossing(wall, start, back) is some((entry, _))
+      and wall.crossing(start, back) is some((entry, _))
       and entry < to_opening
   )
 }
@@ -83,33 +83,4 @@ pub fn Light.lure_direction(self, point: Point) -> Vec {
   } else {
     @glow.source_direction(point)
   }
-}
-
-// How far a ray from `start` goes before it meets a wall or the room's edge.
-pub fn beam_length(room: Room, start: Vec, direction: Vec) -> F64 {
-  (_, to_edge) = crossing(room.bounds, start, direction) else return 0.0
-  var length = to_edge
-  for wall in room.walls {
-    if crossing(wall, start, direction) is some((entry, _)) { length = min(length, entry) }
-  }
-
-  length
-}
-
-// The distances at which a ray enters and leaves `area`, or none if it misses.
-pub fn crossing(area: Rect, start: Vec, direction: Vec) -> (F64, F64)? {
-  var entry = 0.0, exit = F64.infinity()
-  for axis, (low, high) in [(area.left, area.right), (area.top, area.bottom)] {
-    to_low = to_pixels(low) - start.component(axis)
-    to_high = to_pixels(high) - start.component(axis)
-    speed = direction.component(axis)
-    if speed != 0.0 {
-      entry = max(entry, min(to_low / speed, to_high / speed))
-      exit = min(exit, max(to_low / speed, to_high / speed))
-    } else if to_low > 0.0 or to_high < 0.0 {
-      return none
-    }
-  }
-
-  if entry < exit { (entry, exit) } else { none }
 }

@@ -1,4 +1,4 @@
-// The room's solid parts, and the test that keeps stems out of them.
+// The room's solid parts, the test that keeps stems out of them, and where a ray meets them.
 //
 // Positions are whole tenths of a pixel, with y pointing down, so the test is exact and the picture
 // can show the very numbers that were tested.
@@ -87,6 +87,24 @@ pub fn Rect.clipped(self, area: Rect) -> Rect {
   )
 }
 
+// The distances, in pixels, at which a ray enters and leaves this rectangle, or none if it misses.
+pub fn Rect.crossing(self, start: Vec, direction: Vec) -> (F64, F64)? {
+  var entry = 0.0, exit = F64.infinity()
+  for axis, (low, high) in [(@left, @right), (@top, @bottom)] {
+    to_low = to_pixels(low) - start.component(axis)
+    to_high = to_pixels(high) - start.component(axis)
+    speed = direction.component(axis)
+    if speed != 0.0 {
+      entry = max(entry, min(to_low / speed, to_high / speed))
+      exit = min(exit, max(to_low / speed, to_high / speed))
+    } else if to_low > 0.0 or to_high < 0.0 {
+      return none
+    }
+  }
+
+  if entry < exit { (entry, exit) } else { none }
+}
+
 // Whether a stem may be anywhere in `area`.
 pub fn Room.is_clear(self, area: Rect) -> Bool {
   padded = area.padded(clearance)
@@ -111,4 +129,15 @@ pub fn Room.way_to_wall(self, point: Point, reach: F64) -> Vec? {
 
   offset = try spots.map(spot => spot.pixels() - point.pixels()).min_by(each => each.length())
   if offset.length() <= reach { offset.normalize() } else { none }
+}
+
+// How many pixels a ray from `start` goes before it meets a wall or the room's edge.
+pub fn Room.distance_to_wall(self, start: Vec, direction: Vec) -> F64 {
+  (_, to_edge) = @bounds.crossing(start, direction) else return 0.0
+  var distance = to_edge
+  for wall in @walls {
+    if wall.crossing(start, direction) is some((entry, _)) { distance = min(distance, entry) }
+  }
+
+  distance
 }

@@ -30,3 +30,11 @@ test "the nearest wall is found, if it's within reach" {
   expect room.way_to_wall(at(88, 90), 20) == vec2(0.0, 1.0)
   expect room.way_to_wall(at(50, 50), 20) is none
 }
+
+test "a ray goes as far as the first wall, or else the room's edge" {
+  room = room_with_wall()
+  expect room.walls[0].crossing(vec2(90.0, 50.0), vec2(1.0, 0.0)) == (10.0, 11.0)
+  expect room.distance_to_wall(vec2(90.0, 50.0), vec2(1.0, 0.0)) == 10.0
+  expect room.distance_to_wall(vec2(90.0, 30.0), vec2(1.0, 0.0)) == 110.0
+  expect room.distance_to_wall(vec2(90.0, 50.0), vec2(-1.0, 0.0)) == 90.0
+}

@@ -2,7 +2,6 @@
 // that passes in front of the support and behind it by turns.
 import math { pi, tau }
 import vectors { vec2 }
-import ./light { beam_length }
 import ./room { Room, Vec }
 import ./stems { segment_length }
 import ./support { Support }
@@ -66,7 +65,7 @@ pub fn Twine.is_passed_by(self, position: Vec) -> Bool {
 // face.
 fn is_in_sight(room: Room, from: Vec, to: Vec) -> Bool {
   way = (to - from).normalize() else return true
-  beam_length(room, from, way) > (to - from).length() - 0.5
+  room.distance_to_wall(from, way) > (to - from).length() - 0.5
 }
 
 fn is_within(distance: F64, place: Vec, room: Room, position: Vec) -> Bool {
