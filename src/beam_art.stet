@@ -1,18 +1,18 @@
 // Draws the sunbeams. Where those of one slant overlap, only the brightest shows.
 import ./room { Point, Rect, Room, Vec, units_per_pixel }
-import ./scene { Opening, Scene }
+import ./scene { Opening, Scene, Slant }
 
 pub fn draw(scene: Scene) -> Text {
-  var merged = "", merged_suns = List<Vec>()
-  for _, openings in scene.openings.group_by(opening => opening.sun.x.bits()) {
+  var merged = "", merged_slants = List<Slant>()
+  for slant, openings in scene.openings.group_by(opening => opening.slant) {
     rays = cast_rays(openings, scene.room)
     if rays.any(ray => ray.has_overlap()) or has_tiles(openings) {
       merged.add(merged_beams(rays))
-      merged_suns.push(openings[0].sun)
+      merged_slants.push(slant)
     }
   }
 
-  apart = scene.openings.filter(opening => not merged_suns.has(opening.sun))
+  apart = scene.openings.filter(opening => not merged_slants.has(opening.slant))
   apart.map(opening => sunbeam(opening, scene.room)).join("") + merged
 }
 
@@ -31,12 +31,12 @@ fn sunbeam(opening: Opening, room: Room) -> Text {
 
   var starts = List<Point>(), ends = List<Point>()
   for ray in 0..rays {
-    across = opening.sun.perpendicular() * (F64(ray) + 0.5 - radius)
-    origin = corner + size / 2.0 + across - opening.sun * radius
-    (entry, exit) = opening.area.crossing(origin, opening.sun) else continue
-    start = origin + opening.sun * ((entry + exit) / 2.0)
+    across = opening.sun().perpendicular() * (F64(ray) + 0.5 - radius)
+    origin = corner + size / 2.0 + across - opening.sun() * radius
+    (entry, exit) = opening.area.crossing(origin, opening.sun()) else continue
+    start = origin + opening.sun() * ((entry + exit) / 2.0)
     starts.push(Point.nearest(start))
-    ends.push(Point.nearest(start + opening.sun * room.distance_to_wall(start, opening.sun)))
+    ends.push(Point.nearest(start + opening.sun() * room.distance_to_wall(start, opening.sun())))
   }
 
   outline = (starts + ends.reversed()).map(point => "{point.x} {point.y}").join(" ")
@@ -60,7 +60,7 @@ data Ray { origin: Vec, stretches: List<Stretch> }
 
 // Rays that are a pixel apart, through openings that all have one slant.
 fn cast_rays(openings: [Opening], room: Room) -> List<Ray> {
-  sun = openings[0].sun
+  sun = openings[0].sun()
   var bounds = openings[0].area
   for opening in openings { bounds = bounds.joined(opening.area) }
   corner = Point { x: bounds.left, y: bounds.top }.pixels()
@@ -113,7 +113,7 @@ fn merged_beams(rays: [Ray]) -> Text {
 
 // It's a hair wider than a pixel, so that rounding its corners leaves no gap beside the next one.
 fn strip(origin: Vec, stretch: Stretch) -> Text {
-  sun = stretch.opening.sun
+  sun = stretch.opening.sun()
   half = 0.501
   corners = [(stretch.from, -half), (stretch.from, half), (stretch.to, half), (stretch.to, -half)]
   outline = corners.map(((along, across)) => {

@@ -1,9 +1,8 @@
-import vectors { vec2 }
 import ./glow { Glow }
 
 // The rooms are 80 pixels square, with a window in the top left corner.
 const side = 80
-const window = Opening { area: Rect.of_pixels(0, 0, 20, 20), sun: vec2(0.0, 1.0), brightness: 1 }
+const window = Opening { area: Rect.of_pixels(0, 0, 20, 20), slant: 0, brightness: 1 }
 
 fn room_with(walls: [Rect]) -> Room {
   Room { bounds: Rect.of_pixels(0, 0, side, side), walls: copy walls }

@@ -40,7 +40,7 @@ pub fn Light.at(self, point: Point) -> F64 {
   var beams = List<Opening>()
   for opening in @openings {
     if not is_in_sunbeam(point, opening, @room) { continue }
-    if beams.find_where(beam => beam.sun == opening.sun) is some(same) {
+    if beams.find_where(beam => beam.slant == opening.slant) is some(same) {
       beams[same].brightness = max(beams[same].brightness, opening.brightness)
     } else {
       beams.push(opening)
@@ -54,7 +54,7 @@ pub fn Light.at(self, point: Point) -> F64 {
 
 fn is_in_sunbeam(point: Point, opening: Opening, room: Room) -> Bool {
   start = point.pixels()
-  back = -opening.sun
+  back = -opening.sun()
   (to_opening, _) = opening.area.crossing(start, back) else return false
 
   // Every leaf asks this every day, so most walls are ruled out by a quicker test first.

@@ -1,4 +1,5 @@
 import vectors { vec2 }
+import ./scene { Slant }
 
 fn at(x: Int, y: Int) -> Point { Point { x: x * 10, y: y * 10 } }
 
@@ -9,7 +10,7 @@ fn lit(shelf_width: Int, brightness: F64 = 1.0) -> Light {
     walls: [Rect.of_pixels(0, 152, shelf_width, 1)],
   }
 
-  Light(room, [Opening { area: Rect.of_pixels(40, 0, 40, 10), sun: vec2(0.0, 1.0), brightness }])
+  Light(room, [Opening { area: Rect.of_pixels(40, 0, 40, 10), slant: 0, brightness }])
 }
 
 test "the glow falls to half at 250 pixels, straight or on a slant" {
@@ -65,10 +66,10 @@ data Pane { column: Few, row: Few, slant: Few, brightness: Few }
 
 test "anywhere, the brightest sunbeam of each slant counts, and no other" (panes: List<Pane>) {
   room = Room { bounds: Rect.of_pixels(0, 0, 80, 100), walls: [Rect.of_pixels(0, 22, 35, 2)] }
-  suns = [vec2(0.0, 1.0), vec2(0.6, 0.8), vec2(-0.6, 0.8)]
+  slants: List<Slant> = [0, 37, -37]
   openings = panes.map(pane => Opening {
     area: Rect.of_pixels(20 + 10 * pane.column, 25 * pane.row, 20, 20),
-    sun: suns[pane.slant],
+    slant: slants[pane.slant],
     brightness: [0.3, 1.0, 4.0][pane.brightness],
   })
 
@@ -76,8 +77,8 @@ test "anywhere, the brightest sunbeam of each slant counts, and no other" (panes
   for i in 0..64 {
     point = at(5 + i % 8 * 10, 30 + i / 8 * 9)
     var expected = light.glow.at(point)
-    for sun in suns {
-      beams = openings.filter(each => each.sun == sun and is_in_sunbeam(point, each, room))
+    for slant in slants {
+      beams = openings.filter(each => each.slant == slant and is_in_sunbeam(point, each, room))
       expected += 0.6 * (beams.map(each => each.brightness).max() else 0.0)
     }
 

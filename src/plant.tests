@@ -78,12 +78,11 @@ test "in any room, the light and the vine are the same however a window is tiled
   setting = generated.room(root, features, 1) else return
   area = Rect.of_pixels(corner.x * 6, corner.y * 6, 10 + size.x * 4, 10 + size.y * 4)
   walls = setting.room.walls.filter(wall => not wall.overlaps(area))
-  sun = turned(-up, F64(90 - sky.x * 12).to_radians())
   expect_tiles_not_to_matter(
     Scene { ..setting, days: 15, room: Room { ..setting.room, walls } },
     Opening {
       area,
-      sun: if sky.x % 3 == 0 { -up } else { sun },
+      slant: if sky.x % 3 == 0 { 0 } else { sky.x * 12 - 90 },
       brightness: F64(7 + sky.y * 19) / 100.0,
     },
     tiling,
@@ -97,7 +96,7 @@ test "the light and the vine are the same however a window that sticks out of a 
       + `{"x": 110, "y": 0, "width": 190, "height": 24}]`
   )
   area = Rect.of_pixels(100, 0, 10, each(27, 30, 36))
-  expect_tiles_not_to_matter(setting, Opening { area, sun: -up, brightness: 1 }, each(1..=8))
+  expect_tiles_not_to_matter(setting, Opening { area, slant: 0, brightness: 1 }, each(1..=8))
 }
 
 test "a leaf in the shade of others gets less light" {

@@ -13,7 +13,7 @@ type Length = Int where 1 <= it <= max_side
 // An opening this large covers at least one whole cell of the light's grid.
 type OpeningLength = Int where 10 <= it <= max_side
 pub type Day = Int where 1 <= it <= 10_000
-type Slant = Int where -90 <= it <= 90
+pub type Slant = Int where -90 <= it <= 90
 type Brightness = Int where 1 <= it <= 1000
 type Place = (Coordinate, Coordinate)
 
@@ -44,12 +44,21 @@ data SceneFile {
 
 SceneFile is Json
 
-// `sun` is a unit vector along the sunbeam, and a brightness of 1 is ordinary daylight.
-pub data Opening { area: Rect, sun: Vec, brightness: F64 }
+// `slant` is the sunbeam's angle from straight down, and a brightness of 1 is ordinary daylight.
+pub data Opening { area: Rect, slant: Slant, brightness: F64 }
+
+// Every leaf asks for every opening's sun each day, so there's a table of them, from -90 degrees.
+const suns: List<Vec> = List.filled_by(181, i => {
+  angle = F64(i - 90).to_radians()
+  vec2(angle.sin(), angle.cos())
+})
+
+// A unit vector along the sunbeam.
+pub fn Opening.sun(self) -> Vec { suns[@slant + 90] }
 
 // Openings that are alike may be tiles of one window.
 pub fn Opening.is_like(self, other: Opening) -> Bool {
-  @sun == other.sun and @brightness == other.brightness
+  @slant == other.slant and @brightness == other.brightness
 }
 
 pub data Pruning { day: Day, at: Point? }
@@ -102,10 +111,9 @@ fn to_point(place: Place) -> Point {
 }
 
 fn to_opening(entry: OpeningEntry) -> Opening {
-  angle = F64(entry.slant).to_radians()
   Opening {
     area: Rect.of_pixels(entry.x, entry.y, entry.width, entry.height),
-    sun: vec2(angle.sin(), angle.cos()),
+    slant: entry.slant,
     brightness: F64(entry.brightness) / 100.0,
   }
 }

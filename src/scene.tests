@@ -16,7 +16,8 @@ test "a whole scene is read" {
   expect scene.room.walls == [Rect { left: 500, top: 0, right: 600, bottom: 600 }]
   expect scene.poles == [Pole { from: Point { x: 300, y: 1000 }, to: Point { x: 300, y: 200 } }]
   expect scene.openings
-    == [Opening { area: Rect.of_pixels(60, 0, 40, 10), sun: vec2(0.0, 1.0), brightness: 0.5 }]
+    == [Opening { area: Rect.of_pixels(60, 0, 40, 10), slant: 0, brightness: 0.5 }]
+  expect scene.openings[0].sun() == vec2(0.0, 1.0)
   expect scene.prunings == [Pruning { day: 9, at: Point { x: 30, y: 40 } }]
 }
 

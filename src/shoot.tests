@@ -6,7 +6,7 @@ import ./scene { Opening }
 // heads straight up or down a tall room with a skylight, `x` pixels from the left wall.
 fn stamina(is_leader: Bool, x: F64, heading: Vec, seed_number: Int = 1) -> Int? {
   room = Room { bounds: Rect.of_pixels(0, 0, 100, 1200), walls: [] }
-  light = Light(room, [Opening { area: Rect.of_pixels(0, 0, 100, 10), sun: -up, brightness: 1 }])
+  light = Light(room, [Opening { area: Rect.of_pixels(0, 0, 100, 10), slant: 0, brightness: 1 }])
   origin = Origin { bud: 0, position: vec2(x, 600.0), heading, span: 0 }
   var rng = random.new(seed_number)
   var shoot = if is_leader {
@@ -37,7 +37,7 @@ test "a leader stops if it hangs too far, or gets no nearer to the light" {
 
 test "a leader that leaves a crack behind for a wider way is getting nearer to the light" {
   room = Room { bounds: Rect.of_pixels(0, 0, 1000, 100), walls: [Rect.of_pixels(8, 40, 950, 10)] }
-  light = Light(room, [Opening { area: Rect.of_pixels(0, 0, 20, 10), sun: -up, brightness: 1 }])
+  light = Light(room, [Opening { area: Rect.of_pixels(0, 0, 20, 10), slant: 0, brightness: 1 }])
   origin = Origin { bud: 0, position: vec2(10.0, 56.0), heading: vec2(1.0, 0.0), span: 0 }
   var rng = random.new(1)
   var shoot = Shoot.leader(origin, edit rng), end = Point.nearest(origin.position)
