@@ -1,9 +1,5 @@
 import vectors { vec2 }
-
-// A room of 200 by 100 pixels, with a thin wall that stands on its floor.
-fn room_with_wall() -> Room {
-  Room { bounds: Rect.of_pixels(0, 0, 200, 100), walls: [Rect.of_pixels(100, 40, 1, 60)] }
-}
+import ./fixtures { room_with_wall }
 
 fn segment(x: Int, y: Int, across: Int, down: Int) -> Pose {
   Pose { from: Point { x, y }, to: Point { x: x + across, y: y + down } }

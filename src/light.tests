@@ -1,7 +1,6 @@
 import vectors { vec2 }
+import ./fixtures { at }
 import ./scene { Slant }
-
-fn at(x: Int, y: Int) -> Point { Point { x: x * 10, y: y * 10 } }
 
 // A room of 400 by 300 with a skylight at the top left, above a thin shelf of this width.
 fn lit(shelf_width: Int, brightness: F64 = 1.0) -> Light {

@@ -1,5 +1,6 @@
 // These tests run the real main on a simulated machine.
 import server/scenarios { CommandResult, read_file, run_command, write_file }
+import ./fixtures { dungeon_json, grown }
 
 const cell = `{"width": 200, "height": 150, "root": [40, 150], "days": 6, `
   + `"walls": [{"x": 90, "y": 60, "width": 20, "height": 90}], `
@@ -87,8 +88,7 @@ test "in any tight space, a vine is drawn if it grows at all, and is otherwise r
         for x in [0, width / 2] {
           text = "\{\"width\": {width}, \"height\": {height}, \"root\": [{x}, {height}], "
             + `"days": 3, "prunings": [{"day": 3}]}`
-          setting = scene.parse(text)
-          length = plant.grow(setting, Light(setting.room, [])).tree.size() - 1
+          length = grown(scene.parse(text)).tree.size() - 1
           lengths.add(length)
 
           result = run_command("-", input: text)
@@ -143,9 +143,9 @@ test "a pruning that wakes nothing is reported" with scenarios {
   })
 }
 
-const dungeon: [u8] = embed "../scenes/dungeon.json"
-
-fn dungeon_pruned(pruning: Str) -> Text { dungeon.utf8_lossy().replace(`{"day": 34}`, pruning) }
+fn dungeon_pruned(pruning: Str) -> Text {
+  dungeon_json.utf8_lossy().replace(`{"day": 34}`, pruning)
+}
 
 test "a pruning that's far from every stem still cuts one, with a warning" with scenarios {
   set_time_limit(120s)

@@ -1,14 +1,8 @@
 // Grows vines in generated rooms, and checks the rules on everything that happened.
+import ./fixtures { stem_below }
 import ./generated { Features, Spot }
 import ./plant { ticks_per_day }
-import ./tree { Id, Tree, seed }
-
-// The segments from `id` down to the seed.
-fn way_down(tree: Tree, id: Id) -> List<Id> {
-  var way: List<Id> = [id]
-  while way[way.size - 1] != seed { way.push(tree.parents[way[way.size - 1]]) }
-  way
-}
+import ./tree { seed }
 
 fn expect_one_piece(vine: Plant) {
   for id in 1..vine.tree.size() {
@@ -27,13 +21,13 @@ fn expect_one_piece(vine: Plant) {
 
 fn expect_clean_cuts(vine: Plant) {
   for id in 0..vine.tree.size() {
-    way = way_down(vine.tree, id)
+    way = stem_below(vine.tree, id)
     cut = vine.cuts.first_where(each => each.segment is some(segment) and way.has(segment))
     expect vine.tree.cut_at[id] == cut.map(each => each.day * ticks_per_day)
   }
 
   for cut in vine.cuts {
-    for id in way_down(vine.tree, cut.segment else continue)[1..] {
+    for id in stem_below(vine.tree, cut.segment else continue)[1..] + [seed] {
       expect vine.tree.buds[id] is not :sleeping
       if cut.woken == id { break }
     }

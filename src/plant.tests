@@ -1,11 +1,10 @@
+import ./fixtures { dungeon, grown, stem_below }
 import ./generated { Features, Route, Spot, Step }
 import ./room { Rect, Room }
 import ./scene { Opening }
 
 // A room of 300 by 200 pixels with these other fields.
 fn room_with(fields: Str) -> Scene { scene.parse(`{"width": 300, "height": 200, ` + fields + "}") }
-
-fn grown(setting: Scene) -> Plant { grow(setting, Light(setting.room, setting.openings)) }
 
 fn Plant.ids(self) -> List<Id> { List.filled_by(@tree.size(), id => id) }
 
@@ -481,17 +480,18 @@ fn Plant.shaded_branches(self, leaf_light: [(Id, Int)], light: Light) -> List<Id
   // For each segment, the light on the leaves and the tips that are on it or beyond it.
   var on_leaves = List.filled(@tree.size(), List<Int>()), on_tips = copy on_leaves
   for (leaf, level) in leaf_light {
-    for id in @stem_below(leaf) { on_leaves[id].push(level) }
+    for id in stem_below(@tree, leaf) { on_leaves[id].push(level) }
   }
 
   for tip in living {
     if arms.get(tip) is some(next) and next.any(id => @is_on_the_vine(id)) { continue }
     level = plain_light(light, @stems.end(tip), @stems.end(tip).pixels(), leaves)
-    for id in @stem_below(tip) { on_tips[id].push(level) }
+    for id in stem_below(@tree, tip) { on_tips[id].push(level) }
   }
 
   vines_best = leaf_light.map(((_, level)) => level).max() else 0
-  leading = @tips.filter(tip => tip.shoot.is_leader()).flat_map(tip => @stem_below(tip.shoot.tip))
+  leading =
+    @tips.filter(tip => tip.shoot.is_leader()).flat_map(tip => stem_below(@tree, tip.shoot.tip))
   living.filter(id => {
     best = on_leaves[id].max() else 0
     (@tree.parents[id] == seed or arms[@tree.parents[id]].size > 1)
@@ -595,17 +595,6 @@ fn Plant.expect_growth_by(self, shares: Map<Id, Int>, dawn: Plant, stirred: [Id]
   }
 }
 
-// The segments from `id` down to the seed, which is left out.
-fn Plant.stem_below(self, id: Id) -> List<Id> {
-  var way = List<Id>(), at = id
-  while at != seed {
-    way.push(at)
-    at = @tree.parents[at]
-  }
-
-  way
-}
-
 fn square_between(a: Point, b: Point) -> Int { (a.x - b.x).pow(2) + (a.y - b.y).pow(2) }
 
 // The square of a segment's distance from `place`.
@@ -633,7 +622,7 @@ fn Plant.plain_cut(self, at: Point?) -> Id? {
     return (withered + living).min_by(id => @plain_square(id, place))
   }
 
-  longest = try living.map(id => @stem_below(id)).min_by(stem => -stem.size)
+  longest = try living.map(id => stem_below(@tree, id)).min_by(stem => -stem.size)
   longest[max(longest.size / 3, 1) - 1]
 }
 
@@ -661,9 +650,9 @@ fn Plant.make_a_checked_cut(edit self, pruning: Pruning) {
     @expect_no_stem_nearer(id, place.pixels())
   }
 
-  below = if segment is some(id) { @stem_below(id)[1..] + [seed] } else { List<Id>() }
+  below = if segment is some(id) { stem_below(@tree, id)[1..] + [seed] } else { List<Id>() }
   woken = below.first_where(id => @tree.buds[id] is :sleeping and @is_on_the_vine(id))
-  spared = @tips.filter(tip => not @stem_below(tip.shoot.tip).any(id => segment == id))
+  spared = @tips.filter(tip => not stem_below(@tree, tip.shoot.tip).any(id => segment == id))
   is_far_from_its_place =
     segment is some(id) and pruning.at is some(place) and @plain_square(id, place) > 400 * 400
   @prune(pruning)
@@ -690,16 +679,14 @@ fn grow_beside_the_model(setting: Scene) -> Int {
   contested_days
 }
 
-const dungeon: [u8] = embed "../scenes/dungeon.json"
-
 test "in the dungeon, each day's withering, income, growth and cuts are the model's" {
   set_time_limit(120s)
-  expect grow_beside_the_model(Scene { ..scene.parse(dungeon), seed: each(1..=3) }) >= 10
+  expect grow_beside_the_model(Scene { ..dungeon(), seed: each(1..=3) }) >= 10
 }
 
 test "a pruning that's aimed at a brown twig takes the twig, and no living stem" {
   set_time_limit(120s)
-  setting = Scene { ..scene.parse(dungeon), seed: 1, days: 65, prunings: [] }
+  setting = Scene { ..dungeon(), seed: 1, days: 65, prunings: [] }
   before = grown(setting)
   place = Point { x: 4770, y: 3400 }
   after = grown(Scene { ..setting, prunings: [Pruning { day: 65, at: place }] })
@@ -722,7 +709,7 @@ test "wherever a cut is aimed in a thicket, no stem is nearer than the one that 
 
 test "at any stage of a twig's decay, a cut that's aimed at either end of a segment is the model's" {
   set_time_limit(120s)
-  setting = Scene { ..scene.parse(dungeon), seed: 1 }
+  setting = Scene { ..dungeon(), seed: 1 }
   light = Light(setting.room, setting.openings)
   var plant = Plant(setting), ages = Set<Int>()
   for day in 1..=setting.days {

@@ -1,16 +1,13 @@
-fn room_with_wall() -> Room {
-  Room { bounds: Rect.of_pixels(0, 0, 200, 100), walls: [Rect.of_pixels(100, 40, 1, 60)] }
-}
-
-fn at(x: F64, y: F64) -> Point { Point.nearest(vec2(x, y)) }
+import ./fixtures { at, room_with_wall }
 
 test "a stem keeps five pixels from a wall and from the room's edge" {
   room = room_with_wall()
-  expect room.is_clear_at(at(95, 50)) and not room.is_clear_at(at(95.1, 50))
-  expect room.is_clear_at(at(106, 50)) and not room.is_clear_at(at(105.9, 50))
-  expect room.is_clear_at(at(100, 35)) and not room.is_clear_at(at(100, 35.1))
+  expect room.is_clear_at(at(95, 50)) and not room.is_clear_at(Point { x: 951, y: 500 })
+  expect room.is_clear_at(at(106, 50)) and not room.is_clear_at(Point { x: 1059, y: 500 })
+  expect room.is_clear_at(at(100, 35)) and not room.is_clear_at(Point { x: 1000, y: 351 })
   expect room.is_clear_at(at(5, 95))
-  expect not room.is_clear_at(at(4.9, 95)) and not room.is_clear_at(at(5, 95.1))
+  expect not room.is_clear_at(Point { x: 49, y: 950 })
+    and not room.is_clear_at(Point { x: 50, y: 951 })
 }
 
 test "a thin wall can't be stepped over" {

@@ -1,17 +1,7 @@
-import ./light { Light }
-import ./plant
-import ./scene
-
-const dungeon: [u8] = embed "../scenes/dungeon.json"
-
-// It has twined, been pruned and lost branches to the shade.
-fn old_vine() -> Plant {
-  setting = scene.parse(dungeon)
-  plant.grow(setting, Light(setting.room, setting.openings))
-}
+import ./fixtures { dungeon, grown }
 
 test "every segment is drawn once, in a path whose segments all share its fate" {
-  vine = old_vine()
+  vine = grown(dungeon())
   pieces = split_into_pieces(vine)
   expect pieces.flat_map(piece => piece.ids).sorted()
     == List.filled_by(vine.tree.size() - 1, i => Id(i + 1))
@@ -28,7 +18,7 @@ test "every segment is drawn once, in a path whose segments all share its fate" 
 }
 
 test "the segments on the far side of a pole are drawn behind it, and no others" {
-  vine = old_vine()
+  vine = grown(dungeon())
   layers = draw(vine, 100, Timeline { last_tick: vine.now, playback: :looping(3) })
   for piece in split_into_pieces(vine) {
     layer = if vine.behind_poles.has(piece.ids[0]) { layers.behind } else { layers.in_front }

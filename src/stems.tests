@@ -1,6 +1,5 @@
 import vectors { vec2 }
-
-fn at(x: Int, y: Int) -> Point { Point { x: x * 10, y: y * 10 } }
+import ./fixtures { at }
 
 // A stem that rises from (50, 90) by this many segments, left of a small block at (55, 64).
 fn beside_a_block(segments: Size = 2) -> Stems {

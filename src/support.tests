@@ -1,8 +1,9 @@
 import vectors { vec2 }
+import ./fixtures { at }
 
 // Poles from each of these places, in pixels, to the next.
 pub fn end_to_end(places: [(Int, Int)]) -> List<Pole> {
-  points = places.map(((x, y)) => Point { x: 10 * x, y: 10 * y })
+  points = places.map(((x, y)) => at(x, y))
   List.filled_by(points.size - 1, i => Pole { from: points[i], to: points[i + 1] })
 }
 
