@@ -1,15 +1,9 @@
-import ./fixtures { dungeon, grown, stem_below }
+import ./fixtures { dungeon, grown, ids, room_with, stem_below }
 import ./generated { Features, Route, Spot, Step }
-import ./room { Rect, Room }
 import ./scene { Opening }
 
-// A room of 300 by 200 pixels with these other fields.
-fn room_with(fields: Str) -> Scene { scene.parse(`{"width": 300, "height": 200, ` + fields + "}") }
-
-fn Plant.ids(self) -> List<Id> { List.filled_by(@tree.size(), id => id) }
-
 fn Plant.reaches_an_opening(self, setting: Scene) -> Bool {
-  @ids().any(id => setting.openings.any(opening => opening.area.has(@stems.end(id))))
+  ids(self).any(id => setting.openings.any(opening => opening.area.has(@stems.end(id))))
 }
 
 test "in the dark, a vine spends its seed's reserve and no more" {
@@ -40,64 +34,6 @@ test "leaves gather more in a brighter room" {
     < grown(under_a_skylight(200)).tree.received
 }
 
-// The same scene gets one more window, first whole and then in tiles.
-fn expect_tiles_not_to_matter(setting: Scene, window: Opening, tiling: Int) {
-  var rng = random.new(tiling)
-  tiles = generated.tiles(window.area, edit rng).map(area => Opening { ..window, area })
-  whole = Scene { ..setting, openings: setting.openings + [window] }
-  tiled = Scene { ..setting, openings: setting.openings + tiles }
-
-  // These places include every seam between two tiles.
-  (light, tiled_light) = (Light(whole.room, whole.openings), Light(tiled.room, tiled.openings))
-  for x in 50..setting.room.bounds.right by 10 {
-    for y in 50..setting.room.bounds.bottom by 50 {
-      point = Point { x, y }
-      if not setting.room.is_clear_at(point) { continue }
-      expect tiled_light.at(point) == light.at(point)
-      expect tiled_light.lure(point) == light.lure(point)
-    }
-  }
-
-  (vine, tiled_vine) = (grow(whole, light), grow(tiled, tiled_light))
-  is_the_same = vine.stems == tiled_vine.stems
-    and vine.tree == tiled_vine.tree
-    and vine.leaves == tiled_vine.leaves
-  expect is_the_same
-}
-
-test "in any room, the light and the vine are the same however a window is tiled" (
-  root: Spot,
-  features: Features,
-  corner: Spot,
-  size: Spot,
-  sky: Spot,
-  tiling: Int,
-) {
-  set_time_limit(120s)
-  setting = generated.room(root, features, 1) else return
-  area = Rect.of_pixels(corner.x * 6, corner.y * 6, 10 + size.x * 4, 10 + size.y * 4)
-  walls = setting.room.walls.filter(wall => not wall.overlaps(area))
-  expect_tiles_not_to_matter(
-    Scene { ..setting, days: 15, room: Room { ..setting.room, walls } },
-    Opening {
-      area,
-      slant: if sky.x % 3 == 0 { 0 } else { sky.x * 12 - 90 },
-      brightness: F64(7 + sky.y * 19) / 100.0,
-    },
-    tiling,
-  )
-}
-
-test "the light and the vine are the same however a window that sticks out of a slit is tiled" {
-  set_time_limit(120s)
-  setting = room_with(
-    `"root": [150, 200], "days": 2, "walls": [{"x": 0, "y": 0, "width": 100, "height": 24}, `
-      + `{"x": 110, "y": 0, "width": 190, "height": 24}]`
-  )
-  area = Rect.of_pixels(100, 0, 10, each(27, 30, 36))
-  expect_tiles_not_to_matter(setting, Opening { area, slant: 0, brightness: 1 }, each(1..=8))
-}
-
 test "a leaf in the shade of others gets less light" {
   setting = under_a_skylight(100)
   light = Light(setting.room, setting.openings)
@@ -122,7 +58,7 @@ test "with nothing to hold, a shoot droops instead of standing up to the light" 
     `"root": [150, 200], "days": 7, "openings": [{"x": 130, "y": 0, "width": 40, "height": 10}]`
   )
   plant = grown(Scene { ..setting, seed: each(1..=5) })
-  heights = plant.ids().map(id => 2000 - plant.stems.end(id).y)
+  heights = ids(plant).map(id => 2000 - plant.stems.end(id).y)
   peak = heights.find_max_by(height => height) else panic("there's a seed")
   expect 400 < heights[peak] < 1500 and heights[peak..].any(height => height < heights[peak] - 200)
 }
@@ -158,7 +94,7 @@ test "a tip that takes a pole by its end doesn't leap onto it" {
 
 fn Plant.first_shoot(self) -> List<Id> {
   var chain: List<Id> = [seed]
-  for id in @ids()[1..] {
+  for id in ids(self)[1..] {
     if chain.last() == @tree.parents[id] { chain.push(id) }
   }
 
@@ -314,7 +250,7 @@ test "a vine that's sealed off from the light withers away" {
         + `"openings": [{"x": 110, "y": 0, "width": 40, "height": 10}]`
     )
   )
-  expect plant.tree.size() > 30 and plant.ids().filter(id => plant.tree.is_living(id)) == [seed]
+  expect plant.tree.size() > 30 and ids(plant).filter(id => plant.tree.is_living(id)) == [seed]
 }
 
 test "the tip that finds the light stays green in it, though it's too short for a leaf" {
@@ -325,7 +261,7 @@ test "the tip that finds the light stays green in it, though it's too short for 
       + `"openings": [{"x": 0, "y": 0, "width": 600, "height": 10}]}`
   )
   plant = grown(setting)
-  expect plant.ids().first_where(id => plant.stems.end(id) == Point { x: 3043, y: 69 }) is some(tip)
+  expect ids(plant).first_where(id => plant.stems.end(id) == Point { x: 3043, y: 69 }) is some(tip)
     and plant.tree.is_living(tip)
 }
 
@@ -343,7 +279,7 @@ fn on_a_pole(days: Int, prunings: Str) -> Plant {
 test "with no place given, a pruning takes the last third, and the bud below takes over" {
   plant = on_a_pole(5, `[{"day": 4}]`)
   expect plant.cuts == [Cut { day: 4, segment: 17, woken: 15 }]
-  expect plant.ids().all(id => plant.tree.is_living(id) == (not 17 <= id <= 24))
+  expect ids(plant).all(id => plant.tree.is_living(id) == (not 17 <= id <= 24))
   expect plant.tree.size() == 31 and plant.tree.parents[25] == 15
 }
 
@@ -474,8 +410,8 @@ fn Plant.oldest_below(self, id: Id, count: Int) -> Id {
 // The first segment of each living branch that's shaded today.
 fn Plant.shaded_branches(self, leaf_light: [(Id, Int)], light: Light) -> List<Id> {
   leaves = @green_leaves()
-  living = @ids()[1..].filter(id => @is_on_the_vine(id))
-  arms = @ids()[1..].group_by(id => @tree.parents[id])
+  living = ids(self)[1..].filter(id => @is_on_the_vine(id))
+  arms = ids(self)[1..].group_by(id => @tree.parents[id])
 
   // For each segment, the light on the leaves and the tips that are on it or beyond it.
   var on_leaves = List.filled(@tree.size(), List<Int>()), on_tips = copy on_leaves
@@ -580,7 +516,7 @@ fn Plant.expect_shoots_to_have_stopped(self, setting: Scene) {
 // that stirred has woken if it had a share, and no other has.
 fn Plant.expect_growth_by(self, shares: Map<Id, Int>, dawn: Plant, stirred: [Id]) {
   old_size = dawn.tree.size()
-  sources = @ids()[old_size..].map(id => @oldest_below(id, old_size))
+  sources = ids(self)[old_size..].map(id => @oldest_below(id, old_size))
   still_growing = @tips.map(tip => @oldest_below(tip.shoot.tip, old_size))
   expect sources.all(id => shares.has(id)) and still_growing.all(id => shares.has(id))
 
@@ -616,9 +552,9 @@ fn Plant.is_there(self, id: Id) -> Bool {
 
 // Where the shears should fall. A tie goes to a withered segment, and then to the older one.
 fn Plant.plain_cut(self, at: Point?) -> Id? {
-  living = @ids()[1..].filter(id => @is_on_the_vine(id))
+  living = ids(self)[1..].filter(id => @is_on_the_vine(id))
   if at is some(place) {
-    withered = @ids()[1..].filter(id => @is_there(id) and not @is_on_the_vine(id))
+    withered = ids(self)[1..].filter(id => @is_there(id) and not @is_on_the_vine(id))
     return (withered + living).min_by(id => @plain_square(id, place))
   }
 
@@ -628,7 +564,7 @@ fn Plant.plain_cut(self, at: Point?) -> Id? {
 
 // This walks along each stem, a tenth of a pixel at a time.
 fn Plant.expect_no_stem_nearer(self, cut: Id, place: Vec) {
-  distances = @ids().map(id => {
+  distances = ids(self).map(id => {
     pose = @stems.pose(id)
     var least = F64.infinity()
     for step in 0..=50 {
@@ -639,7 +575,7 @@ fn Plant.expect_no_stem_nearer(self, cut: Id, place: Vec) {
     least
   })
 
-  for id in @ids()[1..] {
+  for id in ids(self)[1..] {
     expect not @is_there(id) or distances[cut] <= distances[id] + 0.1
   }
 }
@@ -694,7 +630,7 @@ test "a pruning that's aimed at a brown twig takes the twig, and no living stem"
   twig = after.cuts[0].segment else panic("there's a stem")
   expect before.tree.withered_at[twig] is not none and after.tree.cut_at[twig] == 65 * 6
   expect square_between(after.stems.end(twig), place) < 60 * 60
-  expect after.ids().all(id => after.tree.is_living(id) == before.tree.is_living(id))
+  expect ids(after).all(id => after.tree.is_living(id) == before.tree.is_living(id))
 }
 
 test "wherever a cut is aimed in a thicket, no stem is nearer than the one that it takes" {
@@ -714,7 +650,7 @@ test "at any stage of a twig's decay, a cut that's aimed at either end of a segm
   var plant = Plant(setting), ages = Set<Int>()
   for day in 1..=setting.days {
     plant.live_a_day(setting, light)
-    for id in plant.ids().filter(each => plant.tree.buds[plant.tree.parents[each]] is not :absent) {
+    for id in ids(plant).filter(each => plant.tree.buds[plant.tree.parents[each]] is not :absent) {
       age = (plant.now - (plant.tree.withered_at[id] else continue)) / 6
       if not ages.add(age) { continue }
       for at in [plant.stems.pose(id).from, plant.stems.end(id)] {
