@@ -1,4 +1,6 @@
 // Grows the vine, day by day, and keeps all that the picture needs to replay it.
+part plant_model
+
 import random { Rng }
 import ./canopy { Canopy, Leaf }
 import ./energy { Bid }
