@@ -1,6 +1,7 @@
 // Examples of how the plant feeds, branches, withers and is pruned. Those of how it climbs are in
 // climbing.tests, and plant_model.tests compares each day with a slow model.
-import ./fixtures { dungeon, grown, ids, room_with }
+import ./fixtures { at, dungeon, grown, ids, room_with, stem_below }
+import ./generated { Features, Spot }
 import ./scene { Opening }
 
 test "in the dark, a vine spends its seed's reserve and no more" {
@@ -127,6 +128,50 @@ test "prunings happen by day, whatever their order, and the seed only has one bu
     Cut { day: 4, segment: 13, woken: none },
     Cut { day: 5, segment: none, woken: none },
   ]
+}
+
+// The claims on `prune` are about one cut. This checks what a whole run's cuts have left behind.
+fn expect_clean_cuts(plant: Plant) {
+  for id in ids(plant) {
+    way = stem_below(plant.tree, id)
+    cut = plant.cuts.first_where(each => each.segment is some(segment) and way.has(segment))
+    expect plant.tree.cut_at[id] == cut.map(each => each.day * ticks_per_day)
+  }
+
+  // A cut only passes over a sleeping bud that had already withered.
+  for cut in plant.cuts {
+    for id in stem_below(plant.tree, cut.segment else continue)[1..] + [seed] {
+      was_dead = plant.tree.withered_at[id] is some(tick) and tick < cut.day * ticks_per_day
+      expect plant.tree.buds[id] is not :sleeping or was_dead
+      if cut.woken == id { break }
+    }
+  }
+}
+
+test "a cut at the end of a brown twig passes over its dead buds, and wakes a living one" {
+  set_time_limit(120s)
+  pruning = Pruning { day: 65, at: at(444, 482) }
+  plant = grown(Scene { ..dungeon(), seed: 1, days: 65, prunings: [pruning] })
+  expect_clean_cuts(plant)
+
+  [Cut { segment: some(twig), woken: some(bud), .. }] = plant.cuts else panic("a cut woke a bud")
+  expect plant.tree.is_living(bud)
+  expect stem_below(plant.tree, twig)[1..].any(id => id > bud and plant.tree.buds[id] is :sleeping)
+}
+
+test "in any room, every pruning is carried out cleanly, and no stem moves once it's dead" (
+  root: Spot,
+  features: Features,
+  seed_number: Int,
+) {
+  set_time_limit(120s)
+  setting = generated.room(root, features, seed_number) else return
+  plant = grown(setting)
+  expect plant.stems.room == setting.room and plant.cuts.size == setting.prunings.size
+  expect_clean_cuts(plant)
+  for id, track in plant.stems.tracks {
+    expect plant.tree.died_at(id) is not some(died) or track[track.size - 1].tick <= died
+  }
 }
 
 test "the buds share the day's income, and the store carries one tip through lean days" {
