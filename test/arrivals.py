@@ -1,24 +1,15 @@
 # Counts the seeds with which the built program's vine gets to a place.
 import concurrent.futures
 import json
-import os
 import re
-import subprocess
 
+from program import run
 from replay import numbers
-
-
-def rect(x, y, width, height):
-    return {"x": x, "y": y, "width": width, "height": height}
-
-
-def pole(start, end):
-    return {"from": start, "to": end}
 
 
 def stem_ends(scene):
     """Where each segment ends on the last day. A full replay would be too slow for so many seeds."""
-    svg = subprocess.check_output([os.environ["PROGRAM"], "-"], input=json.dumps(scene), text=True)
+    svg = run(scene)[0].decode()
     for outline in re.findall(r"<path d='([^']*)' stroke='[^']*' stroke-width='\d+' stroke-opacity", svg):
         x, y, *steps = numbers(outline)
         for dx, dy in zip(steps[::2], steps[1::2]):

@@ -4,8 +4,8 @@ import json
 import math
 import random
 
-from arrivals import rect
 from replay import SVG, draw, numbers
+from rooms import rect
 
 
 def beams(scene):

@@ -2,7 +2,8 @@
 # Counts the seeds with which the built program's vine gets past a crack to an opening.
 import random
 
-from arrivals import expect_arrivals, pole, rect
+from arrivals import expect_arrivals
+from rooms import pole, rect
 
 SKYLIGHT = rect(60, 0, 100, 10)
 WINDOW = rect(500, 245, 60, 60)

@@ -8,9 +8,7 @@ import xml.etree.ElementTree as xml
 from itertools import accumulate
 
 from replay import SVG, TICKS_PER_DAY, Picture, draw, shapes, stem_paths
-from rooms import TOWER, generated_room, sample
-
-DUNGEON, WELL = sample("dungeon.json"), sample("well.json")
+from rooms import DUNGEON, TOWER, WELL, generated_room
 
 
 @functools.cache

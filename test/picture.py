@@ -4,10 +4,9 @@
 import collections
 import json
 import math
-import os
 
 from replay import SVG, TICKS_PER_DAY, Picture, numbers
-from rooms import SCENES, TOWER, generated_room, sample
+from rooms import DUNGEON, SAMPLES, TOWER, generated_room
 
 # In ticks: how long a cut stem takes to fade, and when a withered one drops its leaves and crumbles.
 CUT_FADE = 3
@@ -311,18 +310,17 @@ def check(scene):
     return picture
 
 
-for name in sorted(os.listdir(SCENES)):
-    scene = sample(name)
+for name, scene in SAMPLES.items():
     for seed in (1, 2, 3):
         assert len(check({**scene, "seed": seed}).stems) > 100
     check_cut_to_the_ground(scene)
     assert finds_the_light(scene), f"{name} needs another seed"
     assert sum(finds_the_light({**scene, "seed": seed}) for seed in range(20)) >= 14
 
-assert min(check_colors(Picture(sample("dungeon.json")))) > 0, "the dungeon has withered stems and leaves"
+assert min(check_colors(Picture(DUNGEON))) > 0, "the dungeon has withered stems and leaves"
 
 # A cut at a brown twig shows its ring there, and takes only withered stems.
-tidied = check({**sample("dungeon.json"), "seed": 1, "prunings": [{"day": 65, "at": [477, 340]}]})
+tidied = check({**DUNGEON, "seed": 1, "prunings": [{"day": 65, "at": [477, 340]}]})
 [ring] = tidied.cuts
 taken = [stem for stem in tidied.stems if stem.gone == ring.tick + CUT_FADE]
 assert math.dist(ring.place, (477, 340)) < 6 and all(stem.withered < ring.tick for stem in taken)

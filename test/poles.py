@@ -2,7 +2,8 @@
 # Counts the seeds with which the built program's vine climbs poles that meet end to end.
 import math
 
-from arrivals import expect_arrivals, pole, rect
+from arrivals import expect_arrivals
+from rooms import pole, rect
 
 
 def end_to_end(places):

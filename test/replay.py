@@ -1,11 +1,10 @@
 # Reads the built program's SVG as a viewer would. Lengths are in pixels, and times are in ticks.
 import bisect
-import json
 import math
-import os
 import re
-import subprocess
 import xml.etree.ElementTree as xml
+
+from program import run
 
 SVG = "{http://www.w3.org/2000/svg}"
 TICKS_PER_DAY = 6
@@ -141,10 +140,8 @@ def shapes(parent, end, groups=()):
 
 def draw(scene, *options):
     """Runs the program, and returns its SVG and its warnings."""
-    command = [os.environ["PROGRAM"], "-", *map(str, options)]
-    result = subprocess.run(command, input=json.dumps(scene).encode(), capture_output=True)
-    assert result.returncode == 0, result.stderr
-    return xml.fromstring(result.stdout), result.stderr.decode()
+    svg, warnings = run(scene, *options)
+    return xml.fromstring(svg), warnings
 
 
 def stem_paths(svg):

@@ -1,19 +1,31 @@
-# The scenes that the scripts share.
+# The scenes that the scripts share, and the parts to make others from. Lengths are in pixels.
 import json
 import os
 import random
 
 SCENES = os.path.join(os.path.dirname(os.path.abspath(__file__)), "..", "scenes")
 
-# Leaves that are cut off this high on the last day are still falling when the loop ends.
-TOWER = {"width": 200, "height": 900, "days": 40, "root": [100, 900], "walls": [], "prunings": [{"day": 40}]}
-TOWER["poles"] = [{"from": [100, 900], "to": [100, 0]}]
-TOWER["openings"] = [{"x": 80, "y": 0, "width": 40, "height": 10}]
+
+def rect(x, y, width, height):
+    return {"x": x, "y": y, "width": width, "height": height}
+
+
+def pole(start, end):
+    return {"from": start, "to": end}
 
 
 def sample(name):
     with open(os.path.join(SCENES, name)) as file:
         return json.load(file)
+
+
+SAMPLES = {name: sample(name) for name in sorted(os.listdir(SCENES))}
+DUNGEON, WELL = SAMPLES["dungeon.json"], SAMPLES["well.json"]
+
+# Leaves that are cut off this high on the last day are still falling when the loop ends.
+TOWER = {"width": 200, "height": 900, "days": 40, "root": [100, 900], "walls": [], "prunings": [{"day": 40}]}
+TOWER["poles"] = [pole([100, 900], [100, 0])]
+TOWER["openings"] = [rect(80, 0, 40, 10)]
 
 
 def generated_room(seed):
@@ -29,10 +41,10 @@ def generated_room(seed):
         thin, long = rng.choice([1, 1, 2, 12]), rng.randint(1, 80)
         across, down = rng.choice([(thin, long), (long, thin), (thin, thin)])
         x, y = rng.randint(0, width - across), rng.randint(10, height - 15 - down)
-        return {"x": x, "y": y, "width": across, "height": down}
+        return rect(x, y, across, down)
 
-    opening = {"x": rng.randint(0, width - 40), "y": 0, "width": 40, "height": 10}
-    poles = [{"from": place(), "to": place()} for _ in range(rng.randint(0, 5))]
+    opening = rect(rng.randint(0, width - 40), 0, 40, 10)
+    poles = [pole(place(), place()) for _ in range(rng.randint(0, 5))]
     return {
         "width": width,
         "height": height,
@@ -40,7 +52,7 @@ def generated_room(seed):
         "seed": seed,
         "root": [rng.randint(0, width), height],
         "walls": [wall() for _ in range(rng.randint(2, 12))],
-        "poles": [pole for pole in poles if pole["from"] != pole["to"]],
+        "poles": [each for each in poles if each["from"] != each["to"]],
         "openings": [{**opening, "slant": rng.randint(-60, 60), "brightness": rng.choice([20, 100, 300])}],
         "prunings": [
             {"day": rng.randint(1, days), "at": rng.choice([None, place()])} for _ in range(rng.randint(0, 4))

@@ -2,18 +2,13 @@
 # The sample scenes and a few others keep their pictures, byte for byte. Only change a sum if the
 # owner asks for something that changes that picture.
 import hashlib
-import json
-import os
-import subprocess
 
-from arrivals import pole, rect
-from rooms import sample
-
-DUNGEON, WELL = sample("dungeon.json"), sample("well.json")
+from program import run
+from rooms import DUNGEON, WELL, pole, rect
 
 
 def expect_picture(name, scene, options, start_of_sum):
-    svg = subprocess.check_output([os.environ["PROGRAM"], "-", *map(str, options)], input=json.dumps(scene).encode())
+    svg, _ = run(scene, *options)
     assert hashlib.sha256(svg).hexdigest().startswith(start_of_sum), f"the picture of {name} has changed"
 
 

@@ -7,14 +7,12 @@ import xml.etree.ElementTree as xml
 from itertools import combinations
 
 from replay import SVG, Picture, draw, stem_paths
-from rooms import TOWER, generated_room, sample
-
-DUNGEON, WELL = sample("dungeon.json"), sample("well.json")
+from rooms import DUNGEON, TOWER, WELL, generated_room, pole, rect
 
 # The vine starts in midair, and keeps well away from the room's edges.
 OPEN = {"width": 800, "height": 900, "days": 40, "root": [400, 600], "walls": []}
-OPEN["poles"] = [{"from": [400, 600], "to": [420, 200]}]
-OPEN["openings"] = [{"x": 370, "y": 170, "width": 100, "height": 70}]
+OPEN["poles"] = [pole([400, 600], [420, 200])]
+OPEN["openings"] = [rect(370, 170, 100, 70)]
 
 
 def distance_to_line(point, start, end):
