@@ -5,6 +5,7 @@ import re
 
 from program import run
 from replay import numbers
+from rooms import is_in
 
 
 def stem_ends(scene):
@@ -17,14 +18,11 @@ def stem_ends(scene):
             yield (x / 10, y / 10)
 
 
-def is_in(area, x, y):
-    return 0 <= x - area["x"] <= area["width"] and 0 <= y - area["y"] <= area["height"]
-
-
-def expect_arrivals(scene, goal, least=30, seeds=40):
+def expect_arrivals(scene, goal, least=30, seeds=range(1, 41)):
     def arrives(seed):
-        return any(is_in(goal, *end) for end in stem_ends({**scene, "seed": seed}))
+        # The margin is less than the picture's tenth of a pixel, so it just adds the goal's outline.
+        return any(is_in(goal, *end, margin=0.01) for end in stem_ends({**scene, "seed": seed}))
 
     with concurrent.futures.ThreadPoolExecutor(4) as pool:
-        count = sum(pool.map(arrives, range(1, seeds + 1)))
-    assert count >= least, f"only {count} of {seeds} seeds reach {goal} in {json.dumps(scene)}"
+        count = sum(pool.map(arrives, seeds))
+    assert count >= least, f"only {count} of {len(seeds)} seeds reach {goal} in {json.dumps(scene)}"

@@ -5,7 +5,7 @@ import math
 import random
 
 from replay import SVG, draw, numbers
-from rooms import rect
+from rooms import is_in, rect
 
 
 def beams(scene):
@@ -39,10 +39,6 @@ for openings in ([WINDOW], [WINDOW, WINDOW], TILES, TILES[::6]):
     drawn = beams({**ROOM, "openings": openings})
     for x in range(253, 347):
         assert math.isclose(opacity_at(drawn, x + 0.25, 300), 0.2), f"at x = {x} under {json.dumps(openings)}"
-
-
-def is_in(area, x, y):
-    return area["x"] <= x <= area["x"] + area["width"] and area["y"] <= y <= area["y"] + area["height"]
 
 
 def distance_back(area, x, y, slant):

@@ -72,4 +72,4 @@ def cracked_room(rng):
 
 
 for seed in range(60):
-    expect_arrivals(cracked_room(random.Random(seed)), SKYLIGHT, least=6, seeds=8)
+    expect_arrivals(cracked_room(random.Random(seed)), SKYLIGHT, least=6, seeds=range(1, 9))

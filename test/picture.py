@@ -6,7 +6,7 @@ import json
 import math
 
 from replay import SVG, TICKS_PER_DAY, Picture, numbers
-from rooms import DUNGEON, SAMPLES, TOWER, generated_room
+from rooms import DUNGEON, SAMPLES, TOWER, generated_room, is_in, rect, sides
 
 # In ticks: how long a cut stem takes to fade, and when a withered one drops its leaves and crumbles.
 CUT_FADE = 3
@@ -27,30 +27,25 @@ def check_animations(picture):
         assert len(times) == len(element.get("values").split(";"))
 
 
-def box(area, scale=1):
-    x, y, width, height = (int(area.get(name)) / scale for name in ("x", "y", "width", "height"))
-    return (x, y, x + width, y + height)
-
-
-def is_in(area, x, y, margin):
-    left, top, right, bottom = area
-    return left - margin < x < right + margin and top - margin < y < bottom + margin
+def drawn_rects(picture, fill):
+    elements = picture.svg.findall(f"{SVG}rect[@fill='{fill}']")
+    return [rect(*(int(each.get(name)) / 10 for name in ("x", "y", "width", "height"))) for each in elements]
 
 
 def check_room(picture):
     """Walls, poles and openings are drawn where the scene has them."""
     scene, find = picture.scene, picture.svg.findall
     edges = (0, 0, scene["width"], scene["height"])
-    frame, *walls = [box(rect, 10) for rect in find(SVG + "rect[@fill='url(#stone)']")]
-    assert frame == (-26, -26, scene["width"] + 26, scene["height"] + 26)
-    assert walls == [box(wall) for wall in scene["walls"]]
+    frame, *walls = drawn_rects(picture, "url(#stone)")
+    assert sides(frame) == (-26, -26, scene["width"] + 26, scene["height"] + 26)
+    assert walls == scene["walls"]
 
     poles = [[n / 10 for n in numbers(path.get("d"))] for path in find(SVG + "path[@stroke='#96704a']")]
     assert poles == [pole["from"] + pole["to"] for pole in scene.get("poles", [])]
 
     # An opening at the room's edge goes on through the frame.
-    assert [box(rect, 10) for rect in find(SVG + "rect[@fill='#fff3c4']")] == [
-        tuple(outer if side == edge else side for side, edge, outer in zip(box(opening), edges, frame))
+    assert [sides(gap) for gap in drawn_rects(picture, "#fff3c4")] == [
+        tuple(outer if side == edge else side for side, edge, outer in zip(sides(opening), edges, sides(frame)))
         for opening in scene["openings"]
     ]
 
@@ -58,7 +53,7 @@ def check_room(picture):
 def check_light(picture):
     """Each ray runs at its slant from an opening to the first wall. Daylight glows, and walls don't."""
     scene = picture.scene
-    room, walls = (0, 0, scene["width"], scene["height"]), [box(wall) for wall in scene["walls"]]
+    room, walls = rect(0, 0, scene["width"], scene["height"]), scene["walls"]
     beams = picture.svg.findall(SVG + "path[@fill='#fff0b8']")
     assert len(beams) == len(scene["openings"])
     for beam, opening in zip(beams, scene["openings"]):
@@ -68,18 +63,19 @@ def check_light(picture):
         for (x, y), end in zip(points[: len(points) // 2], reversed(points)):
             length = math.dist((x, y), end)
             ray = [(x + far * math.sin(slant), y + far * math.cos(slant)) for far in [*range(int(length)), length]]
-            assert is_in(box(opening), x, y, 0.2) and math.dist(ray[-1], end) < 0.2 and is_in(room, *end, 0.2)
+            assert is_in(opening, x, y, 0.2) and math.dist(ray[-1], end) < 0.2 and is_in(room, *end, 0.2)
             assert not any(is_in(wall, *point, -0.2) for wall in walls for point in ray), "a ray crosses a wall"
             assert not is_in(room, *end, -0.2) or any(is_in(wall, *end, 0.2) for wall in walls), "a ray stops short"
 
     # The glow is drawn in strips of 5-pixel cells, and its first veil is the widest.
     veil = picture.svg.find(f"{SVG}g[@fill='#ffd98a']/{SVG}path")
     runs = [] if veil is None else [numbers(run) for run in veil.get("d").split("M")[1:]]
-    strips = [(5 * left, 5 * row, 5 * right, 5 * row + 5) for left, row, right, *_ in runs]
-    for left, top, right, bottom in strips:
-        assert not any(left < r and l < right and top < b and t < bottom for l, t, r, b in walls), "a wall glows"
+    strips = [rect(5 * left, 5 * row, 5 * (right - left), 5) for left, row, right, *_ in runs]
+    for left, top, right, bottom in map(sides, strips):
+        is_over_a_wall = any(left < r and l < right and top < b and t < bottom for l, t, r, b in map(sides, walls))
+        assert not is_over_a_wall, "a wall glows"
     for opening in scene["openings"]:
-        left, top, right, bottom = box(opening)
+        left, top, right, bottom = sides(opening)
         is_lit = any(is_in(strip, (left + right) / 2, (top + bottom) / 2, 0.2) for strip in strips)
         assert is_lit or opening.get("brightness", 100) < 100, "an opening has no glow"
 
@@ -283,12 +279,6 @@ def check_cut_to_the_ground(scene):
     assert any(stem.is_visible(after) for stem in stems), "the seed's bud grows"
 
 
-def finds_the_light(scene):
-    picture = Picture(scene)
-    points = [point for stem in picture.stems for point in stem.points(picture.end)]
-    return any(is_in(box(opening), *point, 0.01) for opening in scene["openings"] for point in points)
-
-
 def check(scene):
     try:
         picture = Picture(scene)
@@ -310,12 +300,10 @@ def check(scene):
     return picture
 
 
-for name, scene in SAMPLES.items():
+for scene in SAMPLES:
     for seed in (1, 2, 3):
         assert len(check({**scene, "seed": seed}).stems) > 100
     check_cut_to_the_ground(scene)
-    assert finds_the_light(scene), f"{name} needs another seed"
-    assert sum(finds_the_light({**scene, "seed": seed}) for seed in range(20)) >= 14
 
 assert min(check_colors(Picture(DUNGEON))) > 0, "the dungeon has withered stems and leaves"
 

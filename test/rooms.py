@@ -10,6 +10,17 @@ def rect(x, y, width, height):
     return {"x": x, "y": y, "width": width, "height": height}
 
 
+def sides(area):
+    """A rect's left, top, right and bottom."""
+    return area["x"], area["y"], area["x"] + area["width"], area["y"] + area["height"]
+
+
+def is_in(area, x, y, margin=0):
+    """Whether a point is inside a rect that's grown by `margin`. One on its outline isn't."""
+    left, top, right, bottom = sides(area)
+    return left - margin < x < right + margin and top - margin < y < bottom + margin
+
+
 def pole(start, end):
     return {"from": start, "to": end}
 
@@ -19,8 +30,8 @@ def sample(name):
         return json.load(file)
 
 
-SAMPLES = {name: sample(name) for name in sorted(os.listdir(SCENES))}
-DUNGEON, WELL = SAMPLES["dungeon.json"], SAMPLES["well.json"]
+SAMPLES = [sample(name) for name in sorted(os.listdir(SCENES))]
+DUNGEON, WELL = sample("dungeon.json"), sample("well.json")
 
 # Leaves that are cut off this high on the last day are still falling when the loop ends.
 TOWER = {"width": 200, "height": 900, "days": 40, "root": [100, 900], "walls": [], "prunings": [{"day": 40}]}

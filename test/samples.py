@@ -1,16 +1,22 @@
 #!/usr/bin/env python3
-# The sample scenes and a few others keep their pictures, byte for byte. Only change a sum if the
-# owner asks for something that changes that picture.
+# The sample scenes find the light. They and a few others keep their pictures, byte for byte. Only
+# change a sum if the owner asks for something that changes that picture.
 import hashlib
 
+from arrivals import expect_arrivals
 from program import run
-from rooms import DUNGEON, WELL, pole, rect
+from rooms import DUNGEON, SAMPLES, WELL, pole, rect
 
 
 def expect_picture(name, scene, options, start_of_sum):
     svg, _ = run(scene, *options)
     assert hashlib.sha256(svg).hexdigest().startswith(start_of_sum), f"the picture of {name} has changed"
 
+
+for scene in SAMPLES:
+    [opening] = scene["openings"]
+    expect_arrivals(scene, opening, least=1, seeds=[scene["seed"]])
+    expect_arrivals(scene, opening, least=14, seeds=range(20))
 
 for options in ([], ["--thickness", 100]):
     expect_picture("the dungeon", DUNGEON, options, "f0707d75d8ca3f59d932f13646a4ada3d5e379f77b59094ffa2671961300e47c")

@@ -7,7 +7,7 @@ import xml.etree.ElementTree as xml
 from itertools import combinations
 
 from replay import SVG, Picture, draw, stem_paths
-from rooms import DUNGEON, TOWER, WELL, generated_room, pole, rect
+from rooms import DUNGEON, TOWER, WELL, generated_room, pole, rect, sides
 
 # The vine starts in midair, and keeps well away from the room's edges.
 OPEN = {"width": 800, "height": 900, "days": 40, "root": [400, 600], "walls": []}
@@ -26,7 +26,7 @@ def leeway(scene, lines):
     points = {point for line in lines for point in line}
     least = min(min(x, y, scene["width"] - x, scene["height"] - y) for x, y in points)
     for wall in scene["walls"]:
-        left, top, right, bottom = wall["x"], wall["y"], wall["x"] + wall["width"], wall["y"] + wall["height"]
+        left, top, right, bottom = sides(wall)
         gap = min(math.hypot(max(left - x, 0, x - right), max(top - y, 0, y - bottom)) for x, y in points)
         if gap < 40:
             corners = [(x, y) for x in (left, right) for y in (top, bottom)]
