@@ -120,7 +120,7 @@ def eventful_days(scene):
     return {1, *cuts, scene["days"], scene["days"] + 9, scene["days"] + 10}
 
 
-def check_cut_to_the_ground():
+def check_exports_after_a_fatal_cut():
     """The second cut leaves no bud. Its stems last until the day ends, and its leaves a little longer."""
     cuts = [{"day": day, "at": [100, 143]} for day in (1, 8)]
     scene = {"width": 200, "height": 150, "root": [100, 150], "days": 12, "prunings": cuts}
@@ -203,7 +203,7 @@ def check(scene):
 for scene in [DUNGEON, WELL, TOWER, *map(generated_room, range(20))]:
     check(scene)
 check_samples()
-check_cut_to_the_ground()
+check_exports_after_a_fatal_cut()
 check_every_ending()
 
 # The first has every tick, and some twice. The second has the end, where falling leaves are hurried away.

@@ -269,7 +269,7 @@ def check_flowers(picture):
         assert size == (1 if died == math.inf else 0), "a flower outlasts its stem"
 
 
-def check_cut_to_the_ground(scene):
+def check_regrowth_from_the_seed(scene):
     # Aim at the first segment itself, since a runner along the floor may pass nearer to the root.
     x, y = scene["root"]
     stems = Picture({**scene, "days": 40, "prunings": [{"day": 30, "at": [x, y - 7]}]}).stems
@@ -303,7 +303,7 @@ def check(scene):
 for scene in SAMPLES:
     for seed in (1, 2, 3):
         assert len(check({**scene, "seed": seed}).stems) > 100
-    check_cut_to_the_ground(scene)
+    check_regrowth_from_the_seed(scene)
 
 assert min(check_colors(Picture(DUNGEON))) > 0, "the dungeon has withered stems and leaves"
 

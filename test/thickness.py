@@ -91,7 +91,8 @@ def widest(svg):
     return max(float(path.get("stroke-width")) for path in stem_paths(svg)) / 10
 
 
-def check_the_tickets_cases():
+def check_widest_stems():
+    """The widest stem has a known width, in a still, a layer, a time-lapse and a sheet."""
     assert widest(draw(DUNGEON, "--thickness", 50, "--day", 100)[0]) == 5
     assert widest(draw(OPEN, "--layer", "vine", "--day", 50)[0]) == 8.3
     assert widest(draw(OPEN, "--thickness", 300, "--layer", "vine", "--day", 50)[0]) == 24.9
@@ -99,7 +100,7 @@ def check_the_tickets_cases():
     assert widest(draw(OPEN, "--thickness", 400, "--frames", 4)[0][-1]) == 33.2
 
 
-check_the_tickets_cases()
+check_widest_stems()
 assert check(OPEN, [25, 99, 101, 400]) == 0 and check(DUNGEON, [25, 50]) == 0
 assert all(check(scene, [110, 400]) > 0 for scene in (DUNGEON, WELL, TOWER))
 
