@@ -2,9 +2,10 @@
 // change nothing in how it grows. All lengths are in tenths of a pixel.
 import ./canopy { Leaf }
 import ./light { Light }
-import ./plant { Plant, ticks_per_day }
+import ./plant { Plant }
 import ./room { Point }
 import ./timeline { Key, Timeline, go_on }
+import ./tree { ticks_per_day }
 
 pub const definitions = """
   <g id='flower'>

@@ -2,10 +2,10 @@
 import vectors { vec2 }
 import ./canopy { Leaf }
 import ./light { Light }
-import ./plant { Plant, ticks_per_day }
+import ./plant { Plant }
 import ./room { Point, units_per_pixel }
 import ./timeline { Key, Timeline, go_on, last, stages }
-import ./tree { Tick }
+import ./tree { Tick, ticks_per_day }
 
 // A heart-shaped bean leaf on its stalk, pointing right. It takes its color from where it's used.
 const drawn_length = 300.0

@@ -8,10 +8,11 @@ import io
 import system
 import ./light { Light }
 import ./picture { Form, Layer, Picture }
-import ./plant { Plant, ticks_per_day }
+import ./plant { Plant }
 import ./scene
 import ./sheet { FrameCount }
 import ./timeline { rest_days }
+import ./tree { ticks_per_day }
 import ./widths { Thickness }
 
 type Speed = F64 where 0.01 <= it <= 1000.0, "must be from 0.01 to 1000"

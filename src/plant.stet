@@ -10,11 +10,8 @@ import ./room { Point, Vec }
 import ./scene { Day, Pruning, Scene }
 import ./shoot { Origin, Shoot, bud_spacing, soft_ticks, turned, up }
 import ./stems { Stems }
-import ./tree { Id, Tick, Tree, is_beyond, seed, segment_cost }
+import ./tree { Id, Tick, Tree, is_beyond, seed, segment_cost, ticks_per_day }
 import ./withering { Withering, shaded_branches }
-
-// A tip grows by at most one segment in a tick.
-pub const ticks_per_day = 6
 
 // The energy that a seed starts with.
 pub const seed_reserve = 1200

@@ -1,8 +1,8 @@
 // Draws the stems as they lengthen, thicken and darken. All lengths are in tenths of a pixel.
-import ./plant { Plant, ticks_per_day }
+import ./plant { Plant }
 import ./room { clearance }
 import ./timeline { Key, Timeline, go_on, stages }
-import ./tree { Id, Tick }
+import ./tree { Id, Tick, ticks_per_day }
 import ./widths { Stage, Thickness }
 import ./withering { ticks_to_crumble, ticks_to_vanish }
 

@@ -1,8 +1,7 @@
 // Turns values that change from tick to tick into SVG animations, which all play together, or
 // into what those show at one tick.
 import ./blend
-import ./plant { ticks_per_day }
-import ./tree { Tick }
+import ./tree { Tick, ticks_per_day }
 
 pub type Playback = looping(days_per_second: F64) | once(days_per_second: F64) | still(Tick)
 

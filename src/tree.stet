@@ -14,6 +14,9 @@ pub const segment_cost = 10
 // A step of the time-lapse, counted from 0.
 pub type Tick = Int
 
+// A tip grows by at most one segment in a tick.
+pub const ticks_per_day = 6
+
 // What sits at a segment's far end.
 pub type Bud = absent | sleeping | awake
 

@@ -1,6 +1,5 @@
 // Decides which branches have been in the shade for too long, and how long they then last.
-import ./plant { ticks_per_day }
-import ./tree { Id, Tick, Tree, seed }
+import ./tree { Id, Tick, Tree, seed, ticks_per_day }
 
 // A branch is shaded if its best leaf gets no more than this much light, in thousandths of
 // daylight. One with no leaf goes by its tips instead.
