@@ -38,55 +38,90 @@ pub fn Withering.pass_day(edit self, shaded: [Id]) -> List<Id> {
   doomed
 }
 
-// The first segment of each branch that's shaded, given the light on each living leaf. The vine
-// feeds the stems that lead to the `favored` segments, as long as it has any light.
+// The first segment of each branch that's shaded, given the light on each living leaf and the tip
+// of each growing leader.
 pub fn shaded_branches(
   tree: Tree,
   leaves: [(Id, Int)],
-  favored: [Id],
+  leaders: [Id],
   light_on_tip: fn(Id) -> Int,
 ) -> List<Id> {
-  var best = List.filled(tree.size(), 0), arms = List.filled(tree.size(), 0)
-  var has_leaf = List.filled(tree.size(), false), is_tip = List.filled(tree.size(), true)
-  for (id, light) in leaves {
-    best[id] = light
-    has_leaf[id] = true
+  branches = survey(tree, leaves, leaders, light_on_tip)
+  vines_best = branches[0].best_leaf else 0
+  branches[1..].filter(branch => branch.is_shaded(vines_best)).map(branch => branch.first)
+}
+
+// A branch is the segment `first`, which grows from the seed or a fork, and all that lives beyond
+// it.
+data Branch {
+  first: Id,
+  parent: Int,  // the position of the branch that it grows from
+  tip: Id?,     // where it ends, unless other living branches grow from it
+  has_leader: Bool = false,
+  best_leaf: Int? = none,  // the light on its best-lit leaf, if it has any leaves
+  best_tip: Int = 0,       // the light on its best-lit tip, if it has none
+}
+
+// `vines_best` is the light on the whole vine's best leaf.
+fn Branch.is_shaded(self, vines_best: Int) -> Bool {
+  if @has_leader and vines_best > 0 { return false }
+  best = @best_leaf else return @best_tip <= shade_level
+  best <= shade_level and best * shade_ratio <= vines_best
+}
+
+fn Branch.add_leaf(edit self, light: Int) { @best_leaf = max(@best_leaf else light, light) }
+
+fn Branch.include(edit self, offshoot: Branch) {
+  if offshoot.has_leader { @has_leader = true }
+  if offshoot.best_leaf is some(light) { @add_leaf(light) }
+  @best_tip = max(@best_tip, offshoot.best_tip)
+}
+
+// The living branches, as `find_branches` lists them, with what each one carries.
+fn survey(
+  tree: Tree,
+  leaves: [(Id, Int)],
+  leaders: [Id],
+  light_on_tip: fn(Id) -> Int,
+) -> List<Branch> {
+  var (branches, branch_of) = find_branches(tree)
+  for (id, light) in leaves { branches[branch_of[id]].add_leaf(light) }
+  for id in leaders { branches[branch_of[id]].has_leader = true }
+
+  for i in reverse 1..branches.size {
+    // A tip's light is slow to work out, and doesn't count where there's a leaf.
+    if branches[i].best_leaf is none and branches[i].tip is some(tip) {
+      branches[i].best_tip = light_on_tip(tip)
+    }
+
+    branches[branches[i].parent].include(branches[i])
   }
 
-  brightest = best.max() else panic("a tree has its seed")
-  for id in favored { best[id] = brightest }
+  branches
+}
 
-  var tips = List<Id>()
-  for id in reverse 1..tree.size() {
-    parent = tree.parents[id]
-    arms[parent] += 1
+// The whole vine, and then each living branch, after the one that it grows from. With them comes
+// the position of the smallest branch that each living segment is in.
+fn find_branches(tree: Tree) -> (List<Branch>, List<Int>) {
+  // Dead arms count too, so a fork stays one, and the arm that's left can still wither.
+  var arms = List.filled(tree.size(), 0)
+  for parent in tree.parents[1..] { arms[parent] += 1 }
+
+  var branches: List<Branch> = [Branch { first: seed, parent: 0, tip: none }]
+  var branch_of = List.filled(tree.size(), 0)
+  for id in 1..tree.size() {
     if not tree.is_living(id) { continue }
-    best[parent] = max(best[parent], best[id])
-    has_leaf[parent] = has_leaf[parent] or has_leaf[id]
-    is_tip[parent] = false
-    if is_tip[id] { tips.push(id) }
-  }
-
-  // A tip's light counts for the branches that it ends, but only for those that have no leaf.
-  var lit_twigs = Set<Id>()
-  for tip in tips {
-    var id = tip
-    while id != seed and not has_leaf[id] {
-      if is_fork(tree.parents[id], arms) and light_on_tip(tip) > shade_level { lit_twigs.add(id) }
-      id = tree.parents[id]
+    foot = tree.parents[id]
+    below = branch_of[foot]
+    if foot == seed or arms[foot] > 1 {
+      branches[below].tip = none
+      branch_of[id] = branches.size
+      branches.push(Branch { first: id, parent: below, tip: id })
+    } else {
+      branches[below].tip = id
+      branch_of[id] = below
     }
   }
 
-  var shaded = List<Id>()
-  for id in 1..tree.size() {
-    is_branch = tree.is_living(id) and is_fork(tree.parents[id], arms)
-    is_dim = best[id] <= shade_level and best[id] * shade_ratio <= brightest
-    if is_branch and is_dim and not lit_twigs.has(id) { shaded.push(id) }
-  }
-
-  shaded
+  (branches, branch_of)
 }
-
-// Branches start at the seed and at forks. A fork stays one when an arm dies, so what's left is
-// still a branch that can wither.
-fn is_fork(id: Id, arms: [Int]) -> Bool { id == seed or arms[id] > 1 }

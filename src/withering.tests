@@ -8,13 +8,13 @@ fn forked() -> Tree {
 }
 
 // What has withered by the twelfth day of the same light.
-fn doomed(leaves: [(Id, Int)], favored: [Id] = [], on_tips: Int = 0) -> List<Id> {
+fn doomed(leaves: [(Id, Int)], leaders: [Id] = [], on_tips: Int = 0) -> List<Id> {
   var withering = Withering()
   for _ in 1..12 {
-    expect withering.pass_day(shaded_branches(forked(), leaves, favored, _ => on_tips)).is_empty()
+    expect withering.pass_day(shaded_branches(forked(), leaves, leaders, _ => on_tips)).is_empty()
   }
 
-  withering.pass_day(shaded_branches(forked(), leaves, favored, _ => on_tips))
+  withering.pass_day(shaded_branches(forked(), leaves, leaders, _ => on_tips))
 }
 
 test "a shaded branch withers from its fork, and the stem that feeds a lit one doesn't" {
@@ -27,8 +27,8 @@ test "a branch lives if it has enough light, or nearly as much as any other" {
 }
 
 test "the leader is fed through a dark passage, but nothing outlasts total darkness" {
-  expect doomed([(4, 900), (5, 1)], favored: [5]).is_empty()
-  expect doomed([(4, 0), (5, 0)], favored: [5]) == [1, 2, 3]
+  expect doomed([(4, 900), (5, 1)], leaders: [5]).is_empty()
+  expect doomed([(4, 0), (5, 0)], leaders: [5]) == [1, 2, 3]
 }
 
 test "a branch with no leaf lives if its tip gets over 21% of daylight, whatever the best leaf gets" {
