@@ -121,7 +121,7 @@ fn run(options: Options) {
 
   if options.out is some(out) {
     is_scene = holds_scene(out.path(), source) catch e { fail Failure.write_failed("{e}") }
-    if is_scene { fail Failure.read_failed("--out would overwrite the scene") }
+    if is_scene { fail Failure.bad_option("--out would overwrite the scene") }
   }
 
   (drawn, warnings) = render(source, options)
