@@ -1,6 +1,5 @@
 // Draws the stems as they lengthen, thicken and darken. All lengths are in tenths of a pixel.
 import ./plant { Plant }
-import ./room { clearance }
 import ./timeline { Key, Timeline, go_on, stages }
 import ./tree { Id, Tick, ticks_per_day }
 import ./widths { Stage, Thickness }
@@ -19,19 +18,19 @@ const colors_by_age = [
 const drying_colors = [(2, "#9c9440"), (6, "#70563a")]
 
 // A few segments in a row that look alike, and so are drawn as one path.
-data Piece { ids: List<Id>, natural_widths: List<Stage> = [] }
+data Piece { ids: List<Id> }
 
 // The paths on each side of the poles. Each side has to go in a `group`.
 pub data Layers { behind: Text, in_front: Text }
 
 pub fn draw(plant: Plant, thickness: Thickness, timeline: Timeline) -> Layers {
-  var pieces = split_into_pieces(plant)
-  thicken(edit pieces, plant)
+  pieces = split_into_pieces(plant)
+  natural_widths = widths.natural_stages(pieces.map(piece => piece.ids[0]), plant)
 
   var behind = "", in_front = ""
-  for piece in pieces {
+  for i, piece in pieces {
     edit layer = if plant.behind_poles.has(piece.ids[0]) { behind } else { in_front }
-    layer.add(draw_piece(piece, plant, thickness, timeline))
+    layer.add(draw_piece(piece, natural_widths[i], plant, thickness, timeline))
   }
 
   Layers { behind, in_front }
@@ -66,47 +65,16 @@ fn split_into_pieces(plant: Plant) -> List<Piece> {
   pieces
 }
 
-// A stem's natural width, by how many segments it has ever carried. It's capped so that it fits in
-// the space that's kept clear of walls.
-fn width(carried: Int) -> Int {
-  claim 0 < result <= 2 * clearance and result <= 100
-
-  (8.0 + 7.5 * F64(carried).pow(0.36)).to_int_clamped(1, 2 * clearance)
-}
-
-// Gives each piece its natural widths over time. A piece has no width until its first segment
-// grows.
-fn thicken(edit pieces: [Piece], plant: Plant) {
-  for edit piece in pieces {
-    born = plant.stems.born(piece.ids[0])
-    piece.natural_widths = [
-      Stage { tick: born - 1, width: 0 },
-      Stage { tick: born, width: width(1) },
-    ]
-  }
-
-  samples = 24
-  for sample in 1..=samples {
-    tick = plant.now * sample / samples
-    var carried = List.filled(plant.tree.size(), 0)
-    for id in reverse 1..plant.tree.size() {
-      if plant.stems.born(id) > tick { continue }
-      carried[id] += 1
-      carried[plant.tree.parents[id]] += carried[id]
-    }
-
-    for edit piece in pieces {
-      if tick > piece.natural_widths[piece.natural_widths.size - 1].tick {
-        piece.natural_widths.push(Stage { tick, width: width(carried[piece.ids[0]]) })
-      }
-    }
-  }
-}
-
-fn draw_piece(piece: Piece, plant: Plant, thickness: Thickness, timeline: Timeline) -> Text {
+fn draw_piece(
+  piece: Piece,
+  natural_widths: [Stage],
+  plant: Plant,
+  thickness: Thickness,
+  timeline: Timeline,
+) -> Text {
   first = piece.ids[0]
   opacities = fading(first, plant)
-  fitted = widths.fit(piece.natural_widths, thickness, piece.ids, plant.stems)
+  fitted = widths.fit(natural_widths, thickness, piece.ids, plant.stems)
   stroke_widths: List<Key> = fitted.map(stage => (stage.tick, "{stage.width}"))
   (stroke_width, opacity) = (timeline.value(stroke_widths), timeline.value(opacities))
   if timeline.omits(stroke_width) or timeline.omits(opacity) { return "" }
@@ -146,16 +114,16 @@ pub fn cut_marks(plant: Plant, timeline: Timeline) -> Text {
     at = plant.stems.pose(cut.segment else continue).from
     tick = cut.day * ticks_per_day
     radii: List<Key> = [(tick - 2, "0"), (tick + 10, "320")]
-    widths: List<Key> = [(tick - 2, "0"), (tick, "50"), (tick + 10, "0")]
-    thickness = timeline.value(widths)
-    if timeline.omits(thickness) { continue }
+    ring_widths: List<Key> = [(tick - 2, "0"), (tick, "50"), (tick + 10, "0")]
+    ring_width = timeline.value(ring_widths)
+    if timeline.omits(ring_width) { continue }
 
     // An animation's ring rests with neither width nor radius.
-    radius: Text = if thickness == "0" { "0" } else { timeline.value(radii) }
+    radius: Text = if ring_width == "0" { "0" } else { timeline.value(radii) }
     svg.add("<circle cx='{at.x}' cy='{at.y}' r='{radius}'")
-    svg.add(" fill='none' stroke='#fff' stroke-width='{thickness}'>")
+    svg.add(" fill='none' stroke='#fff' stroke-width='{ring_width}'>")
     svg.add(timeline.animate("r", radii))
-    svg.add(timeline.animate("stroke-width", widths))
+    svg.add(timeline.animate("stroke-width", ring_widths))
     svg.add("</circle>\n")
   }
 

@@ -1,6 +1,8 @@
-// How wide a stem is drawn at each moment: as the artist asks, so far as the walls leave room. All
-// lengths are in tenths of a pixel.
+// How wide a stem is drawn at each moment. Its natural width grows with what it carries, and is
+// then scaled as the artist asks, so far as the walls leave room. All lengths are in tenths of a
+// pixel.
 import ./leeway { fits }
+import ./plant { Plant }
 import ./room { clearance }
 import ./stems { Glide, Stems }
 import ./tree { Id, Tick }
@@ -13,6 +15,43 @@ pub data Stage { tick: Tick, width: Int }
 
 // Up to the tick `until`, a stem has no room to be any wider than this.
 data Limit { until: Tick, width: Int }
+
+// A stem's natural width, by how many segments it has ever carried. It's capped so that it fits in
+// the space that's kept clear of walls.
+fn natural_width(carried: Int) -> Int {
+  claim 0 < result <= 2 * clearance and result <= 100
+
+  (8.0 + 7.5 * F64(carried).pow(0.36)).to_int_clamped(1, 2 * clearance)
+}
+
+// The natural widths over time of the stroke that starts with each of these segments. It has no
+// width until that segment grows.
+pub fn natural_stages(firsts: [Id], plant: Plant) -> List<List<Stage>> {
+  var strokes: List<List<Stage>> = firsts.map(first => {
+    born = plant.stems.born(first)
+    [Stage { tick: born - 1, width: 0 }, Stage { tick: born, width: natural_width(1) }]
+  })
+
+  samples = 24
+  for sample in 1..=samples {
+    tick = plant.now * sample / samples
+    var carried = List.filled(plant.tree.size(), 0)
+    for id in reverse 1..plant.tree.size() {
+      if plant.stems.born(id) > tick { continue }
+      carried[id] += 1
+      carried[plant.tree.parents[id]] += carried[id]
+    }
+
+    for i, first in firsts {
+      edit stages = strokes[i]
+      if tick > stages[stages.size - 1].tick {
+        stages.push(Stage { tick, width: natural_width(carried[first]) })
+      }
+    }
+  }
+
+  strokes
+}
 
 // The stages of one stroke through these segments. Its `natural` ones start from no width, are in
 // order and never get thinner. Nor do these, so they leave room for the glides that are yet to
