@@ -15,8 +15,8 @@
 7. When a way at least 20 pixels wide leads to an opening, a gap that's too narrow for a stem doesn't
    hold the vine back.
 8. The same scene and options always give the same picture.
-9. Where and when anything grows, withers or is cut doesn't depend on `--thickness`, or on whether an
-   opening is given whole, in tiles or twice.
+9. The vine is the same whether an opening is given whole, in tiles or twice, and `--thickness` never
+   changes where or when anything grows, withers or is cut.
 10. Every layer, still and frame shows the very vine of the full time-lapse, with its stems in place
     to a tenth of a pixel, joined and clear of walls. Every stem is in exactly one of the layers
     `behind` and `front`, and nothing in a sheet spills into another cell.
@@ -70,8 +70,8 @@
 ### Pruning
 - Prunings on the same day happen in the order that they're listed. Of two stems that are equally
   near to one, and both living or both withered, the older is cut.
-- A bud that a cut wakes is a leader. A pruning that finds no stem, or no bud below it, prints a
-  warning.
+- A bud that a cut wakes is a leader, but competes for energy like any other. A pruning that finds no
+  stem, or no bud below it, prints a warning.
 - A leaf that's cut off falls at once, and from then on neither gathers energy nor casts shade.
 - The seed isn't a stem, so a vine that's cut to the ground on the last day has died, bud or no bud.
 

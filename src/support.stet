@@ -23,8 +23,8 @@ fn Pole.length(self) -> F64 { @span().length() }
 // A unit vector along the pole.
 fn Pole.axis(self) -> Vec { @span() / @length() }
 
-// A pole's place in its support, which begins `start` along that. Every tip measures against every
-// piece, so the pole's foot, axis and length are worked out just once.
+// One pole of a support, and how far along that it starts. Every tip measures against every piece,
+// so the pole's foot, axis and length are worked out just once.
 data Piece { foot: Vec, axis: Vec, length: F64, start: F64 }
 
 pub type Support { pieces: List<Piece>, pub readonly length: F64 }
